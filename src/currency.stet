@@ -1,0 +1,36 @@
+// The currencies that the operator has listed, and the smallest unit of each.
+import settings
+
+// Three capital letters, such as USD.
+pub type Code = [u8; 3]
+
+// How many decimal places the smallest unit has: 2 for cents, and 0 for yen.
+pub type Places = Int where 0 <= it <= 9
+
+pub data Currency { code: Code, places: Places }
+
+pub fn Currency.name(self) -> Text { @code[..].utf8_lossy() }
+
+pub type Currencies { by_code: Map<Code, Currency> }
+
+// Fails if a name isn't three capital letters.
+pub fn Currencies.new(places_by_name: Map<Text, Places>) -> Currencies {
+  var by_code = Map<Code, Currency>()
+  for name, places in places_by_name {
+    code = parse_code(name)
+      else fail settings.invalid("--currencies", "{name} isn't three capital letters")
+    by_code[code] = Currency { code, places }
+  }
+
+  Currencies { by_code }
+}
+
+pub fn Currencies.find(self, name: [u8]) -> Currency? { @by_code.get(try parse_code(name)) }
+
+fn parse_code(name: [u8]) -> Code? {
+  [a, b, c] = name else return none
+  if name.all(letter => letter is 'A'..='Z') { [a, b, c] } else { none }
+}
+
+expect parse_code("USD") == ['U', 'S', 'D']
+expect parse_code(each("", "US", "USDT", "usd", "U,D")) is none

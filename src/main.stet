@@ -1,0 +1,50 @@
+// A UDP server that converts money through chains of fresh exchange quotes.
+//
+// One loop owns all of the state and answers one datagram at a time, so an answer never sees half
+// of an update. A panic would end that loop, so the build proves that there are none.
+must not panic
+
+import cli
+import io
+import net
+import serving
+import settings
+import tasks
+import ./currency { Currencies, Places }
+import ./protocol
+import ./service { Service }
+
+// Converts money through chains of fresh exchange quotes, over UDP.
+data Options is cli.Cli {
+  listen: net.Address,   // where requests arrive
+  currencies: cli.File,  // a JSON object that gives each currency's decimal places
+}
+
+// Returns true if it was canceled, and false if the socket failed.
+fn serve(socket: net.Socket, take service: Service) -> Bool {
+  loop {
+    var datagram = List<u8>()
+    match Udp.receive(socket, edit datagram, protocol.max_datagram_size) {
+      :ok(_, sender) => if service.respond(datagram) is some(reply) {
+        _ = Udp.reply(socket, sender, reply)  // If the reply is lost, the client asks again.
+      }
+      :refused | :timed_out => {}
+      :closed | :canceled | :malformed => return tasks.is_canceled()
+    }
+  }
+}
+
+// The exit code is 2 for a bad setting, and 1 for any other failure.
+fn main() -> u8 {
+  options = cli.read<Options>("quotes") catch e { return cli.report(e) }
+  currencies = Currencies(settings.json_file<Map<Text, Places>>(options.currencies.path()))
+
+  _serving = serving.begin()
+  socket = net.listen_udp(options.listen.host, options.listen.port)
+  Console.line("listening on {options.listen}")
+  was_told_to_stop = tasks.cancel_when(
+    () => serve(socket, Service(currencies)),
+    () => { _ = Signal.wait_for_term() },
+  )
+  if was_told_to_stop { 0 } else { io.report(1, "quotes: the socket failed") }
+}
