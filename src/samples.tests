@@ -1,0 +1,25 @@
+// Currencies and quotes that several modules' tests share.
+import ./currency { Currency }
+import ./quote { Quote, Rate }
+
+pub const usd = Currency { code: ['U', 'S', 'D'], places: 2 }
+pub const eur = Currency { code: ['E', 'U', 'R'], places: 2 }
+pub const jpy = Currency { code: ['J', 'P', 'Y'], places: 0 }
+pub const kwd = Currency { code: ['K', 'W', 'D'], places: 3 }
+
+pub const noon = Moment.from_seconds(1_800_014_400)
+
+// A quote with no fees, which is made at noon and lasts for 30 seconds.
+pub fn plain_quote(base: Currency, counter: Currency, bid: Rate, ask: Rate) -> Quote {
+  Quote {
+    base,
+    counter,
+    bid,
+    ask,
+    fee_bps: 0,
+    base_fee: 0,
+    counter_fee: 0,
+    quoted_at: noon,
+    expires_at: noon + 30s,
+  }
+}
