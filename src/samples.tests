@@ -1,5 +1,6 @@
 // Currencies and quotes that several modules' tests share.
 import ./currency { Currency }
+import ./expiry { Now }
 import ./quote { Quote, Rate }
 
 pub const usd = Currency { code: ['U', 'S', 'D'], places: 2 }
@@ -8,6 +9,11 @@ pub const jpy = Currency { code: ['J', 'P', 'Y'], places: 0 }
 pub const kwd = Currency { code: ['K', 'W', 'D'], places: 3 }
 
 pub const noon = Moment.from_seconds(1_800_014_400)
+
+// The time this long after noon, on both clocks.
+pub fn after(elapsed: Duration) -> Now {
+  Now { wall: noon + elapsed, steady: Clock.monotonic() + elapsed }
+}
 
 // A quote with no fees, which is made at noon and lasts for 30 seconds.
 pub fn plain_quote(base: Currency, counter: Currency, bid: Rate, ask: Rate) -> Quote {

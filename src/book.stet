@@ -1,0 +1,88 @@
+// The latest quote for each pair of currencies.
+import ./currency { Code }
+import ./exchange { Exchange }
+import ./expiry { Expiry, Now }
+import ./quote { Quote }
+
+// How far the feed's clock may be ahead of ours. A quote from further ahead would outlive the
+// maximum age, and shut out every honest quote until its time came.
+const max_clock_skew = 2s
+
+// One direction of a quote.
+pub data Leg { from: Code, to: Code, exchange: Exchange, quoted_at: Moment, expiry: Expiry }
+
+// An expired leg is kept, since it's what stops an older quote from being accepted again. There's
+// at most one for each ordered pair of the operator's currencies.
+pub type Book { pub readonly max_age: Duration, pub readonly legs: Map<(Code, Code), Leg> }
+  claim every key, leg in @legs { key == (leg.from, leg.to) and leg.from != leg.to }
+  claim every _, leg in @legs { leg.expiry.at <= leg.quoted_at + @max_age }
+
+  // A quote's two directions are always replaced together.
+  claim every _, leg in @legs { @legs.get((leg.to, leg.from))?.quoted_at == leg.quoted_at }
+
+pub type Rejection = dated_in_future | superseded
+
+pub fn Book.new(max_age: Duration) -> Book { Book { max_age, legs: Map() } }
+
+pub fn Book.fresh_leg(self, from: Code, to: Code, now: Now) -> read Leg? {
+  leg = try @legs.get((from, to))
+  if leg.expiry.has_passed(now) { none } else { leg }
+}
+
+// Makes this the pair's quote, whichever way round the last one was, and returns when it expires.
+// A quote that has already expired still replaces an older one, which is how a feed withdraws a
+// pair. Sending the current quote again changes nothing, so the feed can retry.
+pub fn Book.publish(edit self, quote: Quote, now: Now) -> Moment fails Rejection {
+  claim @max_age == old @max_age
+  claim if fails { identical(self, old self) }
+  claim if succeeds { result == min(quote.expires_at, quote.quoted_at + @max_age) }
+  claim if succeeds {
+    @legs.get((quote.base.code, quote.counter.code)) is some(selling)
+      and @legs.get((quote.counter.code, quote.base.code)) is some(buying)
+      and (selling.exchange, buying.exchange) == (quote.selling_base(), quote.buying_base())
+      and selling.quoted_at == quote.quoted_at
+      and selling.expiry.at == result
+      and buying.expiry.at == result
+  }
+
+  // A quote is accepted if it's the newest, and isn't from the future.
+  spec previous = (old @legs).get((quote.base.code, quote.counter.code))
+  spec is_newest = previous is none or (previous is some(leg) and leg.quoted_at < quote.quoted_at)
+  claim if quote.quoted_at > now.wall + 2s { fails } else if is_newest { succeeds }
+
+  // A leg only ever gives way to a newer one, and other pairs are left alone.
+  claim every key, leg in old @legs {
+    @legs.get(key) is some(current) and (current == leg or current.quoted_at > leg.quoted_at)
+  }
+
+  claim every from: Code, to: Code {
+    (from, to) == (quote.base.code, quote.counter.code)
+      or (to, from) == (quote.base.code, quote.counter.code)
+      or @legs.get((from, to)) == (old @legs).get((from, to))
+  }
+
+  if quote.quoted_at > now.wall + max_clock_skew { fail :dated_in_future }
+  base = quote.base.code
+  counter = quote.counter.code
+  quoted_at = quote.quoted_at
+  expires_at = min(quote.expires_at, quoted_at + @max_age)
+  if @holds(quote, expires_at) { return expires_at }
+  if @legs.get((base, counter)) is some(held) and held.quoted_at >= quoted_at { fail :superseded }
+
+  expiry = Expiry(expires_at, now)
+  selling = Leg { from: base, to: counter, exchange: quote.selling_base(), quoted_at, expiry }
+  @legs[(base, counter)] = selling
+  @legs[(counter, base)] = Leg { ..selling, from: counter, to: base, exchange: quote.buying_base() }
+  expires_at
+}
+
+// Whether the pair's two legs have exactly this quote's terms.
+fn Book.holds(self, quote: Quote, expires_at: Moment) -> Bool {
+  selling = @legs.get((quote.base.code, quote.counter.code)) else return false
+  buying = @legs.get((quote.counter.code, quote.base.code)) else return false
+  selling.exchange == quote.selling_base()
+    and buying.exchange == quote.buying_base()
+    and [selling, buying].all(
+      leg => leg.quoted_at == quote.quoted_at and leg.expiry.at == expires_at
+    )
+}

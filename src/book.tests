@@ -1,0 +1,68 @@
+import ./samples { after, eur, noon, plain_quote, usd }
+
+const first = plain_quote(eur, usd, 1.08, 1.10)
+const second = Quote { ..first, bid: 1.09, quoted_at: noon + 1s }
+
+fn book_with(quote: Quote, max_age: Duration = 60s) -> Book {
+  var book = Book(max_age)
+  _ = book.publish(quote, after(1s))
+  book
+}
+
+// What 100 euros fetch, in cents.
+fn Book.euro_price(self, now: Now) -> Int? {
+  (try @fresh_leg(eur.code, usd.code, now)).exchange.convert(10_000)
+}
+
+test "a quote is fresh until the instant it expires" {
+  book = book_with(first)
+  expect book.euro_price(after(30s - 1us)) == 10_800
+  expect book.euro_price(after(30s)) is none
+}
+
+test "a quote expires at the maximum age, whatever the feed says" {
+  book = book_with(Quote { ..first, expires_at: noon + 10_000h }, max_age: 10s)
+  expect book.euro_price(after(10s - 1us)) == 10_800
+  expect book.euro_price(after(10s)) is none
+}
+
+test "setting the clock back doesn't revive a quote, even if it's sent again" {
+  var book = book_with(first)
+  set_back = Now { ..after(30s), wall: noon }
+  expect book.euro_price(set_back) is none
+  _ = book.publish(first, set_back)
+  expect book.euro_price(set_back) is none
+}
+
+test "the newer quote wins, in whichever order they arrive" {
+  var in_order = book_with(first), reversed = book_with(second)
+  _ = in_order.publish(second, after(1s))
+  expect reversed.publish(first, after(1s)) fails :superseded
+  expect in_order.legs == reversed.legs and in_order.euro_price(after(1s)) == 10_900
+}
+
+test "a repeat is accepted, but other terms with the same time aren't" {
+  var book = book_with(first)
+  expect book.publish(first, after(2s)) == noon + 30s
+  expect book.publish(Quote { ..first, ask: 1.11 }, after(2s)) fails :superseded
+}
+
+test "a quote replaces one for the same pair the other way round" {
+  var book = book_with(first)
+  _ = book.publish(Quote { ..plain_quote(usd, eur, 0.5, 0.5), quoted_at: noon + 1s }, after(1s))
+  expect book.euro_price(after(1s)) == 20_000
+  expect book.publish(first, after(1s)) fails :superseded
+}
+
+test "a quote that expires as it's made withdraws the pair" {
+  var book = book_with(first)
+  _ = book.publish(Quote { ..second, expires_at: second.quoted_at }, after(2s))
+  expect book.publish(first, after(2s)) fails :superseded
+  expect book.euro_price(after(2s)) is none
+}
+
+test "the feed's clock may be two seconds ahead, and no more" {
+  var book = Book(60s)
+  expect book.publish(first, after(-2s - 1us)) fails :dated_in_future
+  expect book.publish(first, after(-2s)) == noon + 30s
+}
