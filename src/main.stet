@@ -11,13 +11,19 @@ import serving
 import settings
 import tasks
 import ./currency { Currencies, Places }
+import ./expiry { Now }
+import ./feed { FeedKey }
 import ./protocol
 import ./service { Service }
 
-// Converts money through chains of fresh exchange quotes, over UDP.
+type MaxAge = Duration where it > 0s
+
+// Converts money through chains of fresh exchange quotes, over UDP. Set FEED_KEY to the key that
+// signs the quotes.
 data Options is cli.Cli {
-  listen: net.Address,   // where requests arrive
-  currencies: cli.File,  // a JSON object that gives each currency's decimal places
+  listen: net.Address,    // where requests arrive
+  currencies: cli.File,   // a JSON object that gives each currency's decimal places
+  max_age: MaxAge = 60s,  // how long after it was made a quote may be used
 }
 
 // Returns true if it was canceled, and false if the socket failed.
@@ -25,7 +31,7 @@ fn serve(socket: net.Socket, take service: Service) -> Bool {
   loop {
     var datagram = List<u8>()
     match Udp.receive(socket, edit datagram, protocol.max_datagram_size) {
-      :ok(_, sender) => if service.respond(datagram) is some(reply) {
+      :ok(_, sender) => if service.respond(datagram, Now.read()) is some(reply) {
         _ = Udp.reply(socket, sender, reply)  // If the reply is lost, the client asks again.
       }
       :refused | :timed_out => {}
@@ -38,12 +44,13 @@ fn serve(socket: net.Socket, take service: Service) -> Bool {
 fn main() -> u8 {
   options = cli.read<Options>("quotes") catch e { return cli.report(e) }
   currencies = Currencies(settings.json_file<Map<Text, Places>>(options.currencies.path()))
+  feed_key = FeedKey.from_env()
 
   _serving = serving.begin()
   socket = net.listen_udp(options.listen.host, options.listen.port)
   Console.line("listening on {options.listen}")
   was_told_to_stop = tasks.cancel_when(
-    () => serve(socket, Service(currencies)),
+    () => serve(socket, Service(currencies, feed_key, options.max_age)),
     () => { _ = Signal.wait_for_term() },
   )
   if was_told_to_stop { 0 } else { io.report(1, "quotes: the socket failed") }

@@ -1,6 +1,8 @@
 // What datagrams look like. A request is `VERB ID ARGUMENTS`, and its reply is `OK ID FIELDS` or
 // `ERR ID REASON`. README.md has the details.
 import ./currency { Currencies, Currency }
+import ./exchange { BasisPoints, FixedFee }
+import ./quote { Quote, parse_rate }
 
 // This fits in one packet on any network. The server drops a longer datagram.
 pub const max_datagram_size = 1200
@@ -9,13 +11,23 @@ const max_id_size = 64
 
 pub table Verb | word: Str {
   currency     | "CURRENCY"
+  quote        | "QUOTE"
 }
 
 // The client chooses the id, and uses it to match a reply to its request.
 pub data Request { verb: Verb, id: Str, arguments: List<Str> }
 
 // A reply gives the case's name as its reason.
-pub type Refusal = bad_request | unknown_currency
+pub type Refusal =
+  | bad_request
+  | unknown_currency
+  | same_currency
+  | bad_signature
+  | bad_rate
+  | bad_fee
+  | bad_time
+  | dated_in_future
+  | superseded
 
 // Returns none for a datagram that must get no reply. That includes any reply, since two servers
 // that answered each other's errors would never stop.
@@ -34,6 +46,40 @@ fn is_id(word: Str) -> Bool {
 pub fn parse_currency(word: Str, currencies: Currencies) -> Currency fails Refusal {
   currencies.find(word) else fail :unknown_currency
 }
+
+fn parse_pair(first: Str, second: Str, currencies: Currencies) -> (Currency, Currency)
+    fails Refusal {
+  pair = (parse_currency(first, currencies), parse_currency(second, currencies))
+  if pair.0.code == pair.1.code { fail :same_currency }
+  pair
+}
+
+// The last argument is the signature, which the caller checks.
+pub fn parse_quote(arguments: [Str], currencies: Currencies) -> Quote fails Refusal {
+  if arguments.size != 10 { fail :bad_request }
+  (base, counter) = parse_pair(arguments[0], arguments[1], currencies)
+
+  bid = parse_rate(arguments[2]) else fail :bad_rate
+  ask = parse_rate(arguments[3]) else fail :bad_rate
+  if bid > ask { fail :bad_rate }
+
+  fee_bps = parse_basis_points(arguments[4]) else fail :bad_fee
+  base_fee = parse_fixed_fee(arguments[5]) else fail :bad_fee
+  counter_fee = parse_fixed_fee(arguments[6]) else fail :bad_fee
+
+  quoted_at = parse_time(arguments[7]) else fail :bad_time
+  expires_at = parse_time(arguments[8]) else fail :bad_time
+  if expires_at < quoted_at { fail :bad_time }
+
+  Quote { base, counter, bid, ask, fee_bps, base_fee, counter_fee, quoted_at, expires_at }
+}
+
+fn parse_basis_points(word: Str) -> BasisPoints? { BasisPoints.of(try word.parse_digits(10)) }
+
+fn parse_fixed_fee(word: Str) -> FixedFee? { FixedFee.of(try word.parse_digits(10)) }
+
+// A time is a count of milliseconds since 1970.
+fn parse_time(word: Str) -> Moment? { Moment.checked_from_ms(try word.parse_digits(10)) }
 
 pub fn ok_reply(id: Str, fields: Str) -> Text { "OK {id} {fields}\n" }
 

@@ -2,8 +2,13 @@
 import ./currency { Currency }
 import ./exchange { Amount, BasisPoints, Exchange, FixedFee }
 
+pub type NinePlaces = Decimal(9)
+
 // The price of one whole unit of the base currency, in whole units of the counter currency.
-pub type Rate = Decimal(9) where 0 < it <= 1_000_000_000
+pub type Rate = NinePlaces where 0 < it <= 1_000_000_000
+
+// Returns none for a rate that's out of range, or that would have to be rounded.
+pub fn parse_rate(word: Str) -> Rate? { Rate.of(try NinePlaces.read(word)) }
 
 pub data Quote {
   base: Currency,

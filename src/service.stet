@@ -1,25 +1,51 @@
 // Turns each datagram into its reply. Nothing here waits, or touches the network or the clock.
+import ./book { Book }
 import ./currency { Currencies }
+import ./expiry { Now }
+import ./feed { FeedKey }
 import ./protocol { Refusal, Request }
 
-pub type Service { currencies: Currencies }
+pub type Service { currencies: Currencies, feed_key: FeedKey, book: Book }
 
-pub fn Service.new(take currencies: Currencies) -> Service { Service { currencies } }
-
-// Returns none if the datagram isn't a request.
-pub fn Service.respond(self, datagram: [u8]) -> Text? {
-  request = try protocol.parse_request(datagram)
-  fields = @run(request) catch refusal { return protocol.error_reply(request.id, refusal) }
-  protocol.ok_reply(request.id, fields)
+pub fn Service.new(
+  take currencies: Currencies,
+  take feed_key: FeedKey,
+  max_age: Duration,
+) -> Service {
+  Service { currencies, feed_key, book: Book(max_age) }
 }
 
-fn Service.run(self, request: Request) -> Text fails Refusal {
-  match request.verb {
+// Returns none if the datagram isn't a request.
+pub fn Service.respond(edit self, datagram: [u8], now: Now) -> Text? {
+  // Only a datagram that the feed signed can change a quote.
+  claim (old @feed_key).has_signed(datagram) or identical(self, old self)
+  claim @feed_key == old @feed_key
+
+  request = try protocol.parse_request(datagram)
+  fields = match request.verb {
     :currency => @describe_currency(request.arguments)
+    :quote => @publish(request.arguments, datagram, now)
+  } catch refusal {
+    return protocol.error_reply(request.id, refusal)
   }
+
+  protocol.ok_reply(request.id, fields)
 }
 
 fn Service.describe_currency(self, arguments: [Str]) -> Text fails Refusal {
   [name] = arguments else fail :bad_request
   "places={protocol.parse_currency(name, @currencies).places}"
+}
+
+fn Service.publish(edit self, arguments: [Str], datagram: [u8], now: Now) -> Text fails Refusal {
+  if not @feed_key.has_signed(datagram) { fail :bad_signature }
+  quote = protocol.parse_quote(arguments, @currencies)
+  expires_at = @book.publish(quote, now) catch rejection {
+    match rejection {
+      :dated_in_future => fail :dated_in_future
+      :superseded => fail :superseded
+    }
+  }
+
+  "expires={expires_at.ms()}"
 }
