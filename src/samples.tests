@@ -5,6 +5,7 @@ import ./quote { Quote, Rate }
 
 pub const usd = Currency { code: ['U', 'S', 'D'], places: 2 }
 pub const eur = Currency { code: ['E', 'U', 'R'], places: 2 }
+pub const gbp = Currency { code: ['G', 'B', 'P'], places: 2 }
 pub const jpy = Currency { code: ['J', 'P', 'Y'], places: 0 }
 pub const kwd = Currency { code: ['K', 'W', 'D'], places: 3 }
 

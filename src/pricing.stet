@@ -1,0 +1,162 @@
+// Finds the chain of fresh quotes that gives the customer the best price.
+import ./book { Book, Leg }
+import ./chain { arrival }
+import ./currency { Code }
+import ./exchange { Amount }
+import ./expiry { Now }
+
+// Which of the two amounts the customer has fixed.
+pub type Goal = send(Amount) | deliver(Amount)
+
+pub data Order { from: Code, to: Code, goal: Goal } where from != to
+
+pub data Offer { sent: Amount, received: Amount, legs: List<Leg>, expires_at: Moment }
+
+// With `unconvertible_amount` there are chains, but none of them can carry the amount.
+pub type NoOffer = no_chain | unconvertible_amount
+
+// One to three of the book's unexpired legs, which join the two currencies and visit none twice.
+pub spec fn is_chain(legs: [Leg], book: Book, from: Code, to: Code, now: Now) -> Bool {
+  1 <= legs.size <= 3
+    and legs[0].from == from
+    and legs[legs.size - 1].to == to
+    and (every i in 1..legs.size { legs[i - 1].to == legs[i].from })
+    and (every i in 0..legs.size {
+      every j in i..legs.size { legs[i].from != legs[j].to }
+    })
+    and (every leg in legs { book.legs.get((leg.from, leg.to)) == leg })
+    and (every leg in legs {
+      now.wall < leg.expiry.at and now.steady < leg.expiry.deadline
+    })
+}
+
+pub spec fn Goal.is_met(self, sent: Int, received: Int) -> Bool {
+  match self {
+    :send(amount) => sent == amount and received >= 1
+    :deliver(amount) => received >= amount
+  }
+}
+
+// The offer's amounts are what its legs really give, and it expires with the earliest of them.
+pub spec fn Offer.is_honest(self, goal: Goal) -> Bool {
+  @received == arrival(@legs, @sent)
+    and goal.is_met(@sent, @received)
+    and (every leg in @legs { @expires_at <= leg.expiry.at })
+    and (any leg in @legs { @expires_at == leg.expiry.at })
+}
+
+// No payment through these legs meets the goal for less, or gets more for the same.
+pub spec fn is_unbeaten_by(offer: Offer?, legs: [Leg], goal: Goal) -> Bool {
+  every sent: Amount {
+    if goal.is_met(sent, arrival(legs, sent)) {
+      offer is some(best)
+        and (best.sent < sent or (best.sent == sent and best.received >= arrival(legs, sent)))
+    }
+  }
+}
+
+pub fn best_offer(book: Book, order: Order, now: Now) -> Offer fails NoOffer {
+  claim if succeeds { is_chain(result.legs, book, order.from, order.to, now) }
+  claim if succeeds {
+    result.is_honest(order.goal) and now.wall < result.expires_at
+  }
+
+  claim every legs: List<Leg> {
+    if is_chain(legs, book, order.from, order.to, now) {
+      if succeeds {
+        is_unbeaten_by(result, legs, order.goal)
+      } else {
+        fails :unconvertible_amount and is_unbeaten_by(none, legs, order.goal)
+      }
+    }
+  }
+
+  var best: Offer? = none, has_chain = false
+  for _, leg in book.legs {
+    invariant if best is some(offer) {
+      is_chain(offer.legs, book, order.from, order.to, now) and offer.is_honest(order.goal)
+    }
+
+    invariant every legs: List<Leg> {
+      if is_chain(legs, book, order.from, order.to, now)
+          and not _rest.has((pivot(legs).from, pivot(legs).to)) {
+        has_chain and is_unbeaten_by(best, legs, order.goal)
+      }
+    }
+
+    legs = chain_around(leg, book, order, now) else continue
+    has_chain = true
+    offer = price(legs, order.goal) else continue
+    if best is some(rival) and not offer.beats(rival) { continue }
+    best = offer
+  }
+
+  best else fail if has_chain { :unconvertible_amount } else { :no_chain }
+}
+
+// A chain is fixed by its two ends and one of its legs: the middle one of three, or else the first.
+// So one pass over the book finds every chain once.
+spec fn pivot(legs: [Leg]) -> Leg {
+  require not legs.is_empty()
+
+  if legs.size == 3 { legs[1] } else { legs[0] }
+}
+
+// Returns the chain whose pivot is this leg, if there is one.
+fn chain_around(leg: Leg, book: Book, order: Order, now: Now) -> List<Leg>? {
+  proved require book.legs.get((leg.from, leg.to)) == leg
+  claim if result is some(legs) { is_chain(legs, book, order.from, order.to, now) }
+  claim every legs: List<Leg> {
+    if is_chain(legs, book, order.from, order.to, now) and pivot(legs) == leg { result == legs }
+  }
+
+  if leg.expiry.has_passed(now) or leg.to == order.from or leg.from == order.to { return none }
+  if leg.from == order.from and leg.to == order.to { return [leg] }
+  last = try book.fresh_leg(leg.to, order.to, now)
+  if leg.from == order.from { return [leg, last] }
+  [try book.fresh_leg(order.from, leg.from, now), leg, last]
+}
+
+// Returns the best way to meet the goal through these legs, if there is one.
+fn price(take legs: List<Leg>, goal: Goal) -> Offer? {
+  require not legs.is_empty()
+  claim if result is some(offer) { offer.legs == old legs and offer.is_honest(goal) }
+  claim is_unbeaten_by(result, old legs, goal)
+
+  sent = match goal {
+    :send(amount) => amount
+    :deliver(amount) => try chain.cost(legs, amount)
+  }
+
+  received = try chain.convert(legs, sent)
+  expires_at = chain.expiry(legs)
+  Offer { sent, received, legs, expires_at }
+}
+
+// At the same price, the offer that lasts longer wins, and then the one with fewer legs. The
+// currencies' names come last, so that an answer doesn't depend on the order that quotes arrived
+// in.
+fn Offer.beats(self, other: Offer) -> Bool {
+  if @sent != other.sent { return @sent < other.sent }
+  if @received != other.received { return @received > other.received }
+  if @expires_at != other.expires_at { return @expires_at > other.expires_at }
+  if @legs.size != other.legs.size { return @legs.size < other.legs.size }
+  @legs.map(leg => leg.to) < other.legs.map(leg => leg.to)
+}
+
+// Sending what a reverse calculation asked for delivers just what it said, which is enough.
+pub proof fn reverse_then_forward_delivers(
+  book: Book,
+  from: Code,
+  to: Code,
+  wanted: Amount,
+  now: Now,
+) {
+  require from != to
+
+  claim if best_offer(book, Order { from, to, goal: :deliver(wanted) }, now) returns reversed {
+    best_offer(book, Order { from, to, goal: :send(reversed.sent) }, now).received
+        == reversed.received
+      and reversed.received >= wanted
+  }
+}

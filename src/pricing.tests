@@ -1,0 +1,61 @@
+import ./currency { Currency }
+import ./quote { Quote, Rate }
+import ./samples { after, eur, gbp, jpy, kwd, noon, plain_quote, usd }
+
+fn book_of(quotes: [Quote]) -> Book {
+  var book = Book(60s)
+  for quote in quotes { _ = book.publish(quote, after(0s)) }
+  book
+}
+
+fn at_rate(base: Currency, counter: Currency, rate: Rate, lifetime: Duration = 30s) -> Quote {
+  Quote { ..plain_quote(base, counter, rate, rate), expires_at: noon + lifetime }
+}
+
+// The best offer from pounds to yen, as its two amounts and the currencies that it passes through.
+fn to_yen(quotes: [Quote], goal: Goal, elapsed: Duration = 0s) -> Text {
+  offer = best_offer(book_of(quotes), Order { from: gbp.code, to: jpy.code, goal }, after(elapsed))
+  "{offer.sent} {offer.legs.map(leg => leg.to[..].utf8_lossy()).join(" ")} {offer.received}"
+}
+
+test "a chain has up to three legs" {
+  start = [at_rate(gbp, eur, 1.2), at_rate(usd, eur, 0.8)]
+  expect to_yen(start + [at_rate(usd, jpy, 150)], :send(100)) == "100 EUR USD JPY 225"
+  expect to_yen(start + [at_rate(usd, kwd, 1), at_rate(kwd, jpy, 1)], :send(100)) fails :no_chain
+  expect to_yen([], :send(100)) fails :no_chain
+}
+
+test "a fixed fee makes the best chain depend on the amount" {
+  quotes = [
+    at_rate(gbp, jpy, 180),
+    Quote { ..at_rate(gbp, usd, 1.25), base_fee: 100 },
+    at_rate(usd, jpy, 160),
+  ]
+  expect to_yen(quotes, :send(500)) == "500 JPY 900"
+  expect to_yen(quotes, :send(5_000)) == "5000 USD JPY 9800"
+  expect to_yen(quotes, :deliver(900)) == "500 JPY 900"
+  expect to_yen(quotes, :deliver(9_800)) == "5000 USD JPY 9800"
+}
+
+test "a better chain is passed over once any of its quotes has expired" {
+  var quotes = [at_rate(gbp, eur, 2), at_rate(eur, usd, 1), at_rate(usd, jpy, 100)]
+  quotes[each(0..3)].expires_at = noon + 5s
+  all = quotes[..] + [at_rate(gbp, jpy, 100)]
+  expect to_yen(all, :send(100), 5s - 1us) == "100 EUR USD JPY 200"
+  expect to_yen(all, :send(100), 5s) == "100 JPY 100"
+  expect to_yen(all, :send(100), 30s) fails :no_chain
+}
+
+test "an amount that no chain can carry isn't mistaken for a missing chain" {
+  quotes = [Quote { ..at_rate(gbp, jpy, 200), base_fee: 100 }]
+  expect to_yen(quotes, :send(each(100, exchange.max_amount))) fails :unconvertible_amount
+}
+
+test "a tie goes to the later expiry, then to fewer legs, and then to the alphabet" {
+  by_usd = [at_rate(gbp, usd, 1), at_rate(usd, jpy, 100)]
+  by_eur = [at_rate(gbp, eur, 1), at_rate(eur, jpy, 100)]
+  expect to_yen([at_rate(gbp, jpy, 100, lifetime: 29s)] + by_usd, :send(9)) == "9 USD JPY 9"
+  expect to_yen(by_eur + [at_rate(gbp, jpy, 100)], :send(9)) == "9 JPY 9"
+  expect to_yen(by_usd[..] + by_eur, :send(9)) == "9 EUR JPY 9"
+  expect to_yen(by_eur[..] + by_usd, :send(9)) == "9 EUR JPY 9"
+}
