@@ -7,9 +7,9 @@ pub type Code = [u8; 3]
 // How many decimal places the smallest unit has: 2 for cents, and 0 for yen.
 pub type Places = Int where 0 <= it <= 9
 
-pub data Currency { code: Code, places: Places }
+pub fn name_of(code: Code) -> Text { code[..].utf8_lossy() }
 
-pub fn Currency.name(self) -> Text { @code[..].utf8_lossy() }
+pub data Currency { code: Code, places: Places }
 
 pub type Currencies { by_code: Map<Code, Currency> }
 

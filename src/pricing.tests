@@ -1,4 +1,4 @@
-import ./currency { Currency }
+import ./currency { Currency, name_of }
 import ./quote { Quote, Rate }
 import ./samples { after, eur, gbp, jpy, kwd, noon, plain_quote, usd }
 
@@ -15,7 +15,7 @@ fn at_rate(base: Currency, counter: Currency, rate: Rate, lifetime: Duration = 3
 // The best offer from pounds to yen, as its two amounts and the currencies that it passes through.
 fn to_yen(quotes: [Quote], goal: Goal, elapsed: Duration = 0s) -> Text {
   offer = best_offer(book_of(quotes), Order { from: gbp.code, to: jpy.code, goal }, after(elapsed))
-  "{offer.sent} {offer.legs.map(leg => leg.to[..].utf8_lossy()).join(" ")} {offer.received}"
+  "{offer.sent} {offer.legs.map(leg => name_of(leg.to)).join(" ")} {offer.received}"
 }
 
 test "a chain has up to three legs" {

@@ -1,7 +1,8 @@
 // What datagrams look like. A request is `VERB ID ARGUMENTS`, and its reply is `OK ID FIELDS` or
 // `ERR ID REASON`. README.md has the details.
-import ./currency { Currencies, Currency }
-import ./exchange { BasisPoints, FixedFee }
+import ./currency { Currencies, Currency, name_of }
+import ./exchange { Amount, BasisPoints, FixedFee }
+import ./pricing { Goal, Offer, Order }
 import ./quote { Quote, parse_rate }
 
 // This fits in one packet on any network. The server drops a longer datagram.
@@ -12,6 +13,8 @@ const max_id_size = 64
 pub table Verb | word: Str {
   currency     | "CURRENCY"
   quote        | "QUOTE"
+  send         | "SEND"
+  deliver      | "DELIVER"
 }
 
 // The client chooses the id, and uses it to match a reply to its request.
@@ -28,6 +31,9 @@ pub type Refusal =
   | bad_time
   | dated_in_future
   | superseded
+  | bad_amount
+  | no_chain
+  | unconvertible_amount
 
 // Returns none for a datagram that must get no reply. That includes any reply, since two servers
 // that answered each other's errors would never stop.
@@ -54,6 +60,14 @@ fn parse_pair(first: Str, second: Str, currencies: Currencies) -> (Currency, Cur
   pair
 }
 
+// `goal` says which of the two amounts the request gives.
+pub fn parse_order(arguments: [Str], currencies: Currencies, goal: fn(Amount) -> Goal) -> Order
+    fails Refusal {
+  [amount, from_name, to_name] = arguments else fail :bad_request
+  (from, to) = parse_pair(from_name, to_name, currencies)
+  Order { from: from.code, to: to.code, goal: goal(parse_amount(amount) else fail :bad_amount) }
+}
+
 // The last argument is the signature, which the caller checks.
 pub fn parse_quote(arguments: [Str], currencies: Currencies) -> Quote fails Refusal {
   if arguments.size != 10 { fail :bad_request }
@@ -74,12 +88,20 @@ pub fn parse_quote(arguments: [Str], currencies: Currencies) -> Quote fails Refu
   Quote { base, counter, bid, ask, fee_bps, base_fee, counter_fee, quoted_at, expires_at }
 }
 
+fn parse_amount(word: Str) -> Amount? { Amount.of(try word.parse_digits(10)) }
+
 fn parse_basis_points(word: Str) -> BasisPoints? { BasisPoints.of(try word.parse_digits(10)) }
 
 fn parse_fixed_fee(word: Str) -> FixedFee? { FixedFee.of(try word.parse_digits(10)) }
 
 // A time is a count of milliseconds since 1970.
 fn parse_time(word: Str) -> Moment? { Moment.checked_from_ms(try word.parse_digits(10)) }
+
+pub fn offer_fields(order: Order, offer: Offer) -> Text {
+  var chain = name_of(order.from)
+  for leg in offer.legs { chain.add(",{name_of(leg.to)}") }
+  "send={offer.sent} receive={offer.received} chain={chain} expires={offer.expires_at.ms()}"
+}
 
 pub fn ok_reply(id: Str, fields: Str) -> Text { "OK {id} {fields}\n" }
 

@@ -3,6 +3,8 @@ import ./book { Book }
 import ./currency { Currencies }
 import ./expiry { Now }
 import ./feed { FeedKey }
+import ./exchange { Amount }
+import ./pricing { Goal }
 import ./protocol { Refusal, Request }
 
 pub type Service { currencies: Currencies, feed_key: FeedKey, book: Book }
@@ -25,6 +27,8 @@ pub fn Service.respond(edit self, datagram: [u8], now: Now) -> Text? {
   fields = match request.verb {
     :currency => @describe_currency(request.arguments)
     :quote => @publish(request.arguments, datagram, now)
+    :send => @price(request.arguments, now, amount => :send(amount))
+    :deliver => @price(request.arguments, now, amount => :deliver(amount))
   } catch refusal {
     return protocol.error_reply(request.id, refusal)
   }
@@ -48,4 +52,16 @@ fn Service.publish(edit self, arguments: [Str], datagram: [u8], now: Now) -> Tex
   }
 
   "expires={expires_at.ms()}"
+}
+
+fn Service.price(self, arguments: [Str], now: Now, goal: fn(Amount) -> Goal) -> Text fails Refusal {
+  order = protocol.parse_order(arguments, @currencies, goal)
+  offer = pricing.best_offer(@book, order, now) catch reason {
+    match reason {
+      :no_chain => fail :no_chain
+      :unconvertible_amount => fail :unconvertible_amount
+    }
+  }
+
+  protocol.offer_fields(order, offer)
 }
