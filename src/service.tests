@@ -1,0 +1,208 @@
+// Compares the service's replies with a slow model, which is written from README.md. The model
+// keeps every quote, tries every route, and finds a reverse amount by bisection.
+import codec
+import random
+import sha256
+
+const key = "a key for the tests only"
+const max_age_ms = 20_000
+
+table Money | code: Str | places: Int {
+  usd       | "USD"     | 2
+  eur       | "EUR"     | 2
+  jpy       | "JPY"     | 0
+  kwd       | "KWD"     | 3
+  btc       | "BTC"     | 8
+}
+
+data Terms {
+  base: Money,
+  counter: Money,
+  bid_thousandths: Int where 1 <= it <= 5_000,
+  spread_thousandths: u8,
+  fee_bps: u8,
+  base_fee: u8,
+  counter_fee: u8,
+  age_ms: Int where 0 <= it <= 5_000,
+  lifetime_ms: u16,
+}
+
+type PauseMs = Int where 0 <= it <= 4_000
+type Step = publish(Terms) | wait(PauseMs)
+
+data Published { terms: Terms, quoted_ms: Int }
+data Model { quotes: List<Published> = [], now_ms: Int = 1_000_000 }
+
+// Of two quotes with the same time, the first stays.
+fn Model.latest(self, a: Money, b: Money) -> Published? {
+  var latest: Published? = none
+  for quote in @quotes {
+    if not [(a, b), (b, a)].has((quote.terms.base, quote.terms.counter)) { continue }
+    if quote.quoted_ms > (latest?.quoted_ms else 0) { latest = quote }
+  }
+
+  latest
+}
+
+// A missing quote counts as one that expired long ago.
+fn Model.expiry(self, route: [Money]) -> Int {
+  var earliest = Int.max_value()
+  for i in 1..route.size {
+    quote = @latest(route[i - 1], route[i]) else return 0
+    earliest = min(earliest, quote.quoted_ms + min(Int(quote.terms.lifetime_ms), max_age_ms))
+  }
+
+  earliest
+}
+
+fn Model.fresh_routes(self, from: Money, to: Money) -> List<List<Money>> {
+  others = Money.all.filter(money => money != from and money != to)
+  var routes: List<List<Money>> = [[from, to]]
+  for first in others {
+    routes.push([from, first, to])
+    for second in others {
+      if second != first { routes.push([from, first, second, to]) }
+    }
+  }
+
+  routes.filter(route => @expiry(route) > @now_ms)
+}
+
+// Returns more than the largest amount if any amount on the way is.
+fn Model.convert(self, route: [Money], sent: Int) -> i128 {
+  var amount = i128(sent)
+  for i in 1..route.size {
+    (from, to) = (route[i - 1], route[i])
+    terms = (@latest(from, to) else panic("the route is fresh")).terms
+    is_selling = from == terms.base
+    fixed_fee = if is_selling { terms.base_fee } else { terms.counter_fee }
+    net = max(amount * (10_000 - Int(terms.fee_bps)) / 10_000 - fixed_fee, 0)
+    (times, over) = if is_selling {
+      (Int(terms.bid_thousandths), 1000)
+    } else {
+      (1000, terms.bid_thousandths + terms.spread_thousandths)
+    }
+
+    amount = net * times * 10.pow(to.places) / (over * 10.pow(from.places))
+    if amount > 10.pow(18) { break }
+  }
+
+  amount
+}
+
+fn Model.least_to_send(self, route: [Money], wanted: Int) -> Int {
+  var low = 1, high = 10.pow(18)
+  while low < high {
+    middle = (low + high) / 2
+    if @convert(route, middle) >= wanted { high = middle } else { low = middle + 1 }
+  }
+
+  low
+}
+
+fn Model.reply(self, verb: Str, amount: Int, from: Money, to: Money) -> Text {
+  routes = @fresh_routes(from, to)
+  if routes.is_empty() { return "ERR a no_chain\n" }
+
+  offers = routes.filter_map(route => {
+    sent = if verb == "SEND" { amount } else { @least_to_send(route, amount) }
+    received = @convert(route, sent)
+    if received < (if verb == "SEND" { 1 } else { amount }) or received > 10.pow(18) { return none }
+    (
+      sent,
+      -Int(received),
+      -@expiry(route),
+      route.size,
+      route.map(money => Text(money.code)).join(","),
+    )
+  })
+
+  best = offers.min() else return "ERR a unconvertible_amount\n"
+  "OK a send={best.0} receive={-best.1} chain={best.4} expires={-best.2}\n"
+}
+
+fn new_service() -> Service {
+  currencies =
+    Currencies(Map.of(Money.all, money => (Text(money.code), currency.Places(money.places))))
+  Service(currencies, FeedKey.of(key) else panic("it's long enough"), max_age_ms * 1ms)
+}
+
+fn Service.ask(edit self, datagram: Str, now_ms: Int) -> Text {
+  now = Now { wall: Moment.from_ms(now_ms), steady: Clock.monotonic() + now_ms * 1ms }
+  @respond(datagram, now) else panic("a request gets a reply")
+}
+
+fn Published.datagram(self) -> Text {
+  terms = @terms
+  rates = "{terms.bid_thousandths}e-3 {terms.bid_thousandths + terms.spread_thousandths}e-3"
+  fees = "{terms.fee_bps} {terms.base_fee} {terms.counter_fee}"
+  times = "{@quoted_ms} {@quoted_ms + terms.lifetime_ms}"
+  message = "QUOTE q {terms.base.code} {terms.counter.code} {rates} {fees} {times}"
+  "{message} {codec.hex(sha256.hmac(key, message).to_send())}"
+}
+
+// Takes the steps, asks for a price between every two currencies, and returns the replies.
+fn compare_with_model(steps: [Step], amount: Amount) -> List<Text> {
+  var service = new_service(), model = Model {}
+  for step in steps {
+    match step {
+      :wait(ms) => model.now_ms += ms
+      :publish(terms) => {
+        quote = Published { terms, quoted_ms: model.now_ms - terms.age_ms }
+        _ = service.ask(quote.datagram(), model.now_ms)
+        model.quotes.push(quote)
+      }
+    }
+  }
+
+  var replies = List<Text>()
+  for from in Money.all {
+    for to in Money.all.filter(money => money != from) {
+      for verb in ["SEND", "DELIVER"] {
+        reply = service.ask("{verb} a {amount} {from.code} {to.code}", model.now_ms)
+        expect reply == model.reply(verb, amount, from, to)
+        replies.push(reply)
+      }
+    }
+  }
+
+  replies
+}
+
+test "every price agrees with the model" (steps: List<Step>, amount: Amount) {
+  _ = compare_with_model(steps, amount)
+}
+
+// Generated steps seldom leave many quotes fresh at once, so this makes long chains compete.
+test "prices in a busy market agree with the model" {
+  var rng = random.new(1), replies = List<Text>()
+  for _ in 0..100 {
+    steps = List.filled_by(20, _ => Step.publish(Terms {
+      base: Money.all[rng.below(5)],
+      counter: Money.all[rng.below(5)],
+      bid_thousandths: 900 + rng.below(200),
+      spread_thousandths: u8(rng.below(20)),
+      fee_bps: u8(rng.below(100)),
+      base_fee: u8(rng.below(50)),
+      counter_fee: u8(rng.below(50)),
+      age_ms: rng.below(5_000),
+      lifetime_ms: u16(rng.below(30_000)),
+    }))
+
+    replies.append(compare_with_model(steps, 1 + rng.below(10.pow(1 + rng.below(18)))))
+  }
+
+  for legs in 1..=3 {
+    expect replies.count(reply => reply.count(",") == legs) > 200
+  }
+}
+
+test "any words get a reply with their id, and leave the quotes alone" (
+  verb: protocol.Verb,
+  words: List<Text>,
+) {
+  var service = new_service()
+  reply = service.ask("{verb.word} a {words.join(" ")}", 0)
+  expect reply.starts_with("OK a ") or reply.starts_with("ERR a ")
+  expect service.book.legs.is_empty()
+}
