@@ -31,7 +31,9 @@ fn serve(socket: net.Socket, take service: Service) -> Bool {
   loop {
     var datagram = List<u8>()
     match Udp.receive(socket, edit datagram, protocol.max_datagram_size) {
-      :ok(_, sender) => if service.respond(datagram, Now.read()) is some(reply) {
+      :ok(_, sender) => {
+        max_size = protocol.max_reply_size(sender.endpoint()?.address, datagram.size)
+        reply = service.respond(datagram, Now.read(), max_size) else continue
         _ = Udp.reply(socket, sender, reply)  // If the reply is lost, the client asks again.
       }
       :refused | :timed_out => {}

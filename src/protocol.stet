@@ -1,5 +1,6 @@
 // What datagrams look like. A request is `VERB ID ARGUMENTS`, and its reply is `OK ID FIELDS` or
 // `ERR ID REASON`. README.md has the details.
+import addr
 import ./currency { Currencies, Currency, name_of }
 import ./exchange { Amount, BasisPoints, FixedFee }
 import ./pricing { Goal, Offer, Order }
@@ -34,6 +35,7 @@ pub type Refusal =
   | bad_amount
   | no_chain
   | unconvertible_amount
+  | unpadded
 
 // Returns none for a datagram that must get no reply. That includes any reply, since two servers
 // that answered each other's errors would never stop.
@@ -101,6 +103,16 @@ pub fn offer_fields(order: Order, offer: Offer) -> Text {
   var chain = name_of(order.from)
   for leg in offer.legs { chain.add(",{name_of(leg.to)}") }
   "send={offer.sent} receive={offer.received} chain={chain} expires={offer.expires_at.ms()}"
+}
+
+// A sender's address can be forged, so replies that are longer than their requests could be used to
+// flood a stranger. Only a sender on a private network is trusted with those.
+pub fn max_reply_size(sender: addr.Addr?, request_size: Size) -> Size {
+  if sender?.scope() is some(:loopback | :private | :link_local) {
+    max_datagram_size
+  } else {
+    request_size
+  }
 }
 
 pub fn ok_reply(id: Str, fields: Str) -> Text { "OK {id} {fields}\n" }

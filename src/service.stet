@@ -17,23 +17,31 @@ pub fn Service.new(
   Service { currencies, feed_key, book: Book(max_age) }
 }
 
-// Returns none if the datagram isn't a request.
-pub fn Service.respond(edit self, datagram: [u8], now: Now) -> Text? {
+// Returns none if the datagram isn't a request, or if not even a refusal fits in `max_size`.
+pub fn Service.respond(edit self, datagram: [u8], now: Now, max_size: Size) -> Text? {
+  claim if result is some(reply) { reply.size <= max_size }
+
   // Only a datagram that the feed signed can change a quote.
   claim (old @feed_key).has_signed(datagram) or identical(self, old self)
   claim @feed_key == old @feed_key
 
   request = try protocol.parse_request(datagram)
-  fields = match request.verb {
+  var reply = protocol.ok_reply(request.id, @run(request, datagram, now)) catch refusal {
+    protocol.error_reply(request.id, refusal)
+  }
+
+  if reply.size > max_size { reply = protocol.error_reply(request.id, :unpadded) }
+  if reply.size > max_size { none } else { reply }
+}
+
+// Returns the fields of the reply.
+fn Service.run(edit self, request: Request, datagram: [u8], now: Now) -> Text fails Refusal {
+  match request.verb {
     :currency => @describe_currency(request.arguments)
     :quote => @publish(request.arguments, datagram, now)
     :send => @price(request.arguments, now, amount => :send(amount))
     :deliver => @price(request.arguments, now, amount => :deliver(amount))
-  } catch refusal {
-    return protocol.error_reply(request.id, refusal)
   }
-
-  protocol.ok_reply(request.id, fields)
 }
 
 fn Service.describe_currency(self, arguments: [Str]) -> Text fails Refusal {

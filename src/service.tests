@@ -1,5 +1,6 @@
 // Compares the service's replies with a slow model, which is written from README.md. The model
 // keeps every quote, tries every route, and finds a reverse amount by bisection.
+import addr
 import codec
 import random
 import sha256
@@ -129,16 +130,17 @@ fn new_service() -> Service {
 
 fn Service.ask(edit self, datagram: Str, now_ms: Int) -> Text {
   now = Now { wall: Moment.from_ms(now_ms), steady: Clock.monotonic() + now_ms * 1ms }
-  @respond(datagram, now) else panic("a request gets a reply")
+  @respond(datagram, now, protocol.max_datagram_size) else panic("a request gets a reply")
 }
+
+fn signed(message: Str) -> Text { "{message} {codec.hex(sha256.hmac(key, message).to_send())}" }
 
 fn Published.datagram(self) -> Text {
   terms = @terms
   rates = "{terms.bid_thousandths}e-3 {terms.bid_thousandths + terms.spread_thousandths}e-3"
   fees = "{terms.fee_bps} {terms.base_fee} {terms.counter_fee}"
   times = "{@quoted_ms} {@quoted_ms + terms.lifetime_ms}"
-  message = "QUOTE q {terms.base.code} {terms.counter.code} {rates} {fees} {times}"
-  "{message} {codec.hex(sha256.hmac(key, message).to_send())}"
+  signed("QUOTE q {terms.base.code} {terms.counter.code} {rates} {fees} {times}")
 }
 
 // Takes the steps, asks for a price between every two currencies, and returns the replies.
@@ -205,4 +207,26 @@ test "any words get a reply with their id, and leave the quotes alone" (
   reply = service.ask("{verb.word} a {words.join(" ")}", 0)
   expect reply.starts_with("OK a ") or reply.starts_with("ERR a ")
   expect service.book.legs.is_empty()
+}
+
+// The reply to a sender at this address, from a service that has one quote, for dollars in euros.
+fn reply_to(address: Str, datagram: Str) -> Text? {
+  var service = new_service()
+  _ = service.ask(signed("QUOTE q USD EUR 1 1 0 0 0 1000 9000"), 1000)
+  now = Now { wall: Moment.from_ms(1000), steady: Clock.monotonic() }
+  service.respond(datagram, now, protocol.max_reply_size(addr.parse(address), datagram.size))
+}
+
+const dollar_in_euros = "OK a send=100 receive=100 chain=USD,EUR expires=9000\n"
+
+test "a sender at a public address has to pad its request" {
+  address = each("8.8.8.8", "::ffff:8.8.8.8", "2606:4700::1111", "unknown")
+  expect reply_to(address, "SEND a 100 USD EUR") == "ERR a unpadded\n"
+  expect reply_to(address, "SEND a 100 USD EUR".pad_end(200)) == dollar_in_euros
+  expect reply_to(address, "SEND a") is none
+}
+
+test "a sender on a private network doesn't" {
+  address = each("127.0.0.1", "10.1.2.3", "::ffff:192.168.0.9", "::1", "fd00::1")
+  expect reply_to(address, "SEND a 100 USD EUR") == dollar_in_euros
 }
