@@ -19,3 +19,17 @@
    money.
 5. No other short chain of fresh quotes would have given me a better price.
 6. Only the feed can set a rate, and a late or repeated datagram never brings an older rate back.
+
+## Other rules
+- For `DELIVER`, if several chains cost the same, the one that delivers most wins. After price, a
+  tie goes to the chain that expires latest, then to the one with fewest exchanges, and then to the
+  one whose currencies come first in the alphabet.
+- A chain on which any amount would go over 10^18 is left out, so a worse chain may be offered.
+- A quote for EUR/USD and one for USD/EUR are for the same pair.
+- A newer quote replaces an older one even if it has expired by the time it arrives. It gets `OK`,
+  with an `expires` that has passed.
+- A quote expires when either the wall clock or the time elapsed since it arrived says so. Setting
+  the clock back doesn't keep it alive.
+- A restart forgets which quotes were replaced. Until the feed sends the pair again, a replayed
+  older quote is accepted, and is used only until its own expiry.
+- The exit code is 0 after SIGTERM or SIGINT, 2 for a bad setting, and 1 for any other failure.

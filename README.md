@@ -1,3 +1,99 @@
 # Exchange Rate Quotes
 
-A UDP server that converts money through chains of fresh exchange quotes.
+A UDP server that converts money through chains of fresh exchange quotes. A feed sends it buying and
+selling rates. A client gives either the amount to send or the amount that must arrive, and gets
+back both amounts, the best chain of up to three exchanges, and when that answer expires.
+
+## Run it
+
+    stet build
+    export FEED_KEY=$(openssl rand -hex 16)
+    tmp/main --listen 127.0.0.1:9000 --currencies currencies.json &
+
+- `--currencies` names a JSON object that gives each three-letter currency's decimal places, from 0
+  to 9. currencies.json is a sample.
+- `--max-age` is how long after it was made a quote may be used. The default is `60s`.
+- `FEED_KEY` is the key that the feed signs its quotes with, of at least 16 bytes.
+
+Once it says that it's listening, publish two quotes and ask for a price, in the same bash shell:
+
+    ask() { (exec 3<> /dev/udp/127.0.0.1/9000; printf %s "$*" >&3; timeout 1 head -n 1 <&3); }
+    quote() {
+      now=$(date +%s000)
+      message="QUOTE q $* $now $((now + 60000))"
+      ask "$message $(printf %s "$message" | openssl sha256 -hmac "$FEED_KEY" -r | cut -c 1-64)"
+    }
+
+    quote GBP USD 1.2700 1.2705 20 0 0
+    quote USD JPY 149.50 149.55 0 30 50
+    ask SEND a 10000 GBP JPY     # OK a send=10000 receive=18902 chain=GBP,USD,JPY expires=…
+    ask DELIVER b 20000 GBP JPY  # OK b send=10580 receive=20000 chain=GBP,USD,JPY expires=…
+
+So £100.00 buys ¥18,902, and it takes £105.80 to deliver ¥20,000.
+
+## The protocol
+
+A request is one datagram of up to 1,200 bytes, with spaces between its words. Its `ID` is up to 64
+printable ASCII characters, and comes back in the reply. Datagrams get lost, so send a request again
+if there's no reply. Every request is safe to repeat.
+
+Amounts are whole numbers of a currency's smallest unit, from 1 to 10^18. Times are milliseconds
+since 1970, in UTC. An answer is good until just before its `expires`.
+
+| Request | Reply |
+|-|-|
+| `SEND ID AMOUNT FROM TO` | `OK ID send=N receive=N chain=FROM,…,TO expires=TIME`, with the most that can arrive |
+| `DELIVER ID AMOUNT FROM TO` | The same, with the least to send. Rounding can make `receive` more than `AMOUNT` |
+| `CURRENCY ID CODE` | `OK ID places=N` |
+| `QUOTE ID BASE COUNTER BID ASK FEE_BPS BASE_FEE COUNTER_FEE QUOTED_AT EXPIRES_AT SIGNATURE` | `OK ID expires=TIME` |
+
+**Quotes.** `BID` and `ASK` are the price of one whole `BASE` in `COUNTER`, with up to nine decimal
+places. Customers sell `BASE` at the bid, and buy it at the ask. `SIGNATURE` is the HMAC-SHA-256, in
+hex, of all that comes before the space in front of it. A quote replaces the pair's older one, and
+expires at `EXPIRES_AT` or at the maximum age, whichever is first. To withdraw a pair, send a quote
+whose two times are equal. Quotes are kept in memory, so the feed has to send them again after a
+restart.
+
+**Each exchange** takes `FEE_BPS` hundredths of a percent from the money that goes in, rounded up.
+It also takes a fixed fee, which is `BASE_FEE` or `COUNTER_FEE` according to the currency that goes
+in. It converts the rest, and rounds down to a whole smallest unit.
+
+**A refusal** is `ERR ID REASON`:
+
+| Reason | Meaning |
+|-|-|
+| `no_chain` | No chain of fresh quotes joins the two currencies |
+| `unconvertible_amount` | On every chain, the amount shrinks to nothing or goes over 10^18 |
+| `bad_request` | There are too many words, or too few |
+| `unknown_currency`, `same_currency` | A currency isn't in the list, or both are the same |
+| `bad_amount` | The amount isn't a whole number from 1 to 10^18 |
+| `bad_signature` | The quote isn't signed with `FEED_KEY` |
+| `bad_rate` | A rate isn't above 0 and at most 10^9, has too many places, or the bid is above the ask |
+| `bad_fee` | `FEE_BPS` isn't from 0 to 9999, or a fixed fee isn't from 0 to 10^18 |
+| `bad_time` | A time is malformed, or the quote expires before it was made |
+| `dated_in_future` | `QUOTED_AT` is over two seconds ahead of the server's clock |
+| `superseded` | The pair has a different quote that's at least as new |
+| `unpadded` | The reply would be longer than the request, and the sender isn't on a private network. Pad the request to 200 bytes with spaces |
+
+A datagram that's too long, or doesn't begin with a verb and an id, gets no reply. Anyone who can
+reach the port can ask for prices, and replies aren't signed, so run it on a network that you trust.
+
+## What's proved, and what's tested
+
+Proved, for every set of quotes and every amount:
+- An answer uses only the pairs' current quotes, none of which had expired when the server took up
+  the request. It expires exactly when the first of them does.
+- An answer's amounts are exactly what its chain gives, by the rule above. No exchange pays more
+  than its exact rate and fees would, and changing money back through the same quote never gains.
+- No chain of up to three fresh quotes, with no currency twice and no amount over 10^18, gives a
+  better price. If any such chain can carry the amount, there is an answer.
+- With the same quotes at the same instant, sending what `DELIVER` asked for delivers just what it
+  said, which is at least the amount wanted.
+- A quote is only ever replaced by a newer one, and only by a datagram that passes the signature
+  check.
+- Nothing that arrives can make the server panic.
+
+Only tested: reading requests and writing replies, the signature check itself, how ties are broken,
+expiry when the clock is set back, padding for public senders, starting and stopping. Replies are
+also compared with a slow model, and the built server is run with a quote for every pair of 180
+currencies.
