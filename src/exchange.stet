@@ -40,26 +40,14 @@ pub fn Exchange.cost(self, wanted: Amount) -> Amount? {
     (@payout(sent) >= wanted) == (result is some(least) and sent >= least)
   }
 
+  // Undo the two roundings, one at a time. `net` is the least that must be left after the fees.
   net = divide_up(i128(wanted) * @units_in, @units_out)
   prove every sent: Amount {
     (@payout(sent) >= wanted) == (sent * (10_000 - @fee_bps) >= (net + @fixed_fee) * 10_000)
-  } by {
-    is_enough_when_net_is(self, sent, wanted, net)
   }
 
   if net > max_amount { return none }
   Amount.of(divide_up((net + @fixed_fee) * 10_000, 10_000 - @fee_bps))
-}
-
-// Undoes the two roundings, one at a time. `net` is the least that must be left after the fees.
-proof fn is_enough_when_net_is(exchange: Exchange, sent: Amount, wanted: Amount, net: Int) {
-  require (net - 1) * exchange.units_out < wanted * exchange.units_in <= net * exchange.units_out
-
-  claim (exchange.payout(sent) >= wanted)
-    == (sent * (10_000 - exchange.fee_bps) >= (net + exchange.fixed_fee) * 10_000)
-
-  left = sent - (sent * exchange.fee_bps).ceil_div(10_000) - exchange.fixed_fee
-  prove (exchange.payout(sent) >= wanted) == (left >= net)
 }
 
 fn divide_up(dividend: i128, divisor: Amount) -> i128 {

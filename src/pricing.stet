@@ -73,6 +73,7 @@ pub fn best_offer(book: Book, order: Order, now: Now) -> Offer fails NoOffer {
 
   var best: Offer? = none, has_chain = false
   for _, leg in book.legs {
+    // The best so far is a real offer, and no chain whose pivot has been visited beats it.
     invariant if best is some(offer) {
       is_chain(offer.legs, book, order.from, order.to, now) and offer.is_honest(order.goal)
     }
