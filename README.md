@@ -6,9 +6,9 @@ back both amounts, the best chain of up to three exchanges, and when that answer
 
 ## Run it
 
-    stet build
+    stet release
     export FEED_KEY=$(openssl rand -hex 16)
-    tmp/main --listen 127.0.0.1:9000 --currencies currencies.json &
+    out/main --listen 127.0.0.1:9000 --currencies currencies.json &
 
 - `--currencies` names a JSON object that gives each three-letter currency's decimal places, from 0
   to 9. currencies.json is a sample.
