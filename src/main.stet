@@ -13,6 +13,7 @@ import tasks
 import ./currency { Currencies, Places }
 import ./expiry { Now }
 import ./feed { FeedKey }
+import ./pricing
 import ./protocol
 import ./service { Service }
 
@@ -24,6 +25,11 @@ data Options is cli.Cli {
   listen: net.Address,    // where requests arrive
   currencies: cli.File,   // a JSON object that gives each currency's decimal places
   max_age: MaxAge = 60s,  // how long after it was made a quote may be used
+}
+
+// Every price comes from a book that has the operator's maximum age.
+claim before pricing.best_offer(quotes, _, _) {
+  any cli.read<Options>(_, _, _, _, _) returned options { quotes.max_age == options.max_age }
 }
 
 // Returns true if it was canceled, and false if the socket failed.

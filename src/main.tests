@@ -11,16 +11,18 @@ with scenarios
 const feed_key = "a key for the tests only"
 const currency_list = `{"USD": 2, "EUR": 2, "GBP": 2, "JPY": 0, "KWD": 3}`
 
-fn with_server(scenario: fn()) {
+const usual_settings: List<Text> = [
+  "--listen",
+  "127.0.0.1:8090",
+  "--currencies",
+  "currencies.json",
+  "FEED_KEY={feed_key}",
+]
+
+fn with_server(flags: [Text] = [], scenario: fn()) {
   scenarios.run(
     main,
-    settings: [
-      "--listen",
-      "127.0.0.1:8090",
-      "--currencies",
-      "currencies.json",
-      "FEED_KEY={feed_key}",
-    ],
+    settings: usual_settings + flags,
     files: [("currencies.json", currency_list)],
     scenario,
   )
@@ -80,6 +82,19 @@ test "an answer falls back to a worse chain as quotes expire, and then there's n
     wait(20s)
     expect ask("SEND a 100 EUR GBP") == "ERR a no_chain\n"
     expect ask("DELIVER a 100 EUR GBP") == "ERR a no_chain\n"
+  })
+}
+
+test "a quote is used until the operator's maximum age, whether that's short or long" {
+  max_age = each(500ms, 5s, 2h)
+  with_server(flags: ["--max-age", "{max_age}"], () => {
+    now = Clock.now()
+    expires = (now + max_age).ms()
+    expect ask(quote_datagram("EUR USD 1 1 0 0 0", now, 24h)) == "OK q expires={expires}\n"
+    wait(now + max_age - 1ms - Clock.now())
+    expect ask("SEND a 100 EUR USD")
+      == "OK a send=100 receive=100 chain=EUR,USD expires={expires}\n"
+    expect ask("SEND a 100 EUR USD") == "ERR a no_chain\n"
   })
 }
 

@@ -7,13 +7,16 @@ import ./exchange { Amount }
 import ./pricing { Goal }
 import ./protocol { Refusal, Request }
 
-pub type Service { currencies: Currencies, feed_key: FeedKey, book: Book }
+pub type Service { currencies: Currencies, feed_key: FeedKey, pub readonly book: Book }
+  claim every method { @book.max_age == old @book.max_age }
 
 pub fn Service.new(
   take currencies: Currencies,
   take feed_key: FeedKey,
   max_age: Duration,
 ) -> Service {
+  claim result.book.max_age == max_age
+
   Service { currencies, feed_key, book: Book(max_age) }
 }
 
