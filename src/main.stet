@@ -32,13 +32,31 @@ claim before pricing.best_offer(quotes, _, _) {
   any cli.read<Options>(_, _, _, _, _) returned options { quotes.max_age == options.max_age }
 }
 
+// Nothing else is sent, so the claims on `serve` cover all that leaves.
+claim never uses network except [net.listen_udp, serve]
+
+spec fn is_on_private_network(peer: net.Peer) -> Bool {
+  peer.endpoint() is some(endpoint)
+    and endpoint.address.scope() is :loopback | :private | :link_local
+}
+
 // Returns true if it was canceled, and false if the socket failed.
 fn serve(socket: net.Socket, take service: Service) -> Bool {
+  // A reply goes to whoever sent the latest datagram, and a stranger can't be flooded: there's at
+  // most one reply to each, and outside a private network it's never the longer of the two.
+  claim never uses network except [Udp.receive, Udp.reply]
+  claim before Udp.reply(_, _, _) { Udp.reply.calls.size < Udp.receive.calls.size }
+  claim before Udp.reply(_, to, reply) {
+    last Udp.receive returned :ok(size, sender)
+      and to == sender
+      and (reply.size <= size or is_on_private_network(sender))
+  }
+
   loop {
     var datagram = List<u8>()
     match Udp.receive(socket, edit datagram, protocol.max_datagram_size) {
-      :ok(_, sender) => {
-        max_size = protocol.max_reply_size(sender.endpoint()?.address, datagram.size)
+      :ok(size, sender) => {
+        max_size = protocol.max_reply_size(sender.endpoint()?.address, size)
         reply = service.respond(datagram, Now.read(), max_size) else continue
         _ = Udp.reply(socket, sender, reply)  // If the reply is lost, the client asks again.
       }

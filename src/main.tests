@@ -1,5 +1,6 @@
 // These tests run the real main on a simulated network and clock.
 import codec
+import fake_net
 import sha256
 import tasks
 import server/scenarios {
@@ -186,6 +187,41 @@ test "a datagram that isn't a request gets no reply" {
     expect ask("CURRENCY a USD".pad_end(1201)) == ""
     expect ask("CURRENCY a USD".pad_end(1200)) == "OK a places=2\n"
   })
+}
+
+// Like `ask`, but from this address, and outside a scene.
+fn ask_from(address: Str, datagram: Str) -> Text {
+  fake_net.at(address)
+  :ok(socket) = Udp.connect("127.0.0.1", 8090) else panic("there's no socket")
+  expect Udp.write(socket, datagram) is :sent
+  var reply = List<u8>()
+  _ = tasks.limit_waits(100ms, () => Udp.receive(socket, edit reply, 1200))
+  reply.utf8_lossy()
+}
+
+// A scene's clients are all on the loopback address, so this runs `serve` without one.
+test "a public sender never gets more bytes than it sent, and a private one does" {
+  currencies = Currencies(Map.of_pairs([("EUR", 2), ("USD", 2)]))
+  service = Service(currencies, FeedKey.of(feed_key) else panic("it's long enough"), 60s)
+  socket = net.listen_udp("127.0.0.1", 8090)
+  tasks.cancel_when(
+    () => {
+      now = Clock.now()
+      expires = (now + 30s).ms()
+      expect ask_from("8.8.4.4", quote_datagram("EUR USD 1 1 0 0 0", now))
+        == "OK q expires={expires}\n"
+
+      request = "SEND a 100 EUR USD"
+      answer = "OK a send=100 receive=100 chain=EUR,USD expires={expires}\n"
+      expect ask_from("10.1.2.3", request) == answer
+      for address in ["8.8.8.8", "100.64.0.1"] {
+        expect ask_from(address, request.pad_end(answer.size)) == answer
+        expect ask_from(address, request.pad_end(answer.size - 1)) == "ERR a unpadded\n"
+        expect ask_from(address, "SEND a") == ""
+      }
+    },
+    () => { _ = serve(socket, service) },
+  )
 }
 
 test "the feed is told when its quote expires, or why it wasn't taken" {

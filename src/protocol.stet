@@ -107,7 +107,7 @@ pub fn offer_fields(order: Order, offer: Offer) -> Text {
 
 // A sender's address can be forged, so replies that are longer than their requests could be used to
 // flood a stranger. Only a sender on a private network is trusted with those.
-pub fn max_reply_size(sender: addr.Addr?, request_size: Size) -> Size {
+pub fn max_reply_size(sender: addr.Addr?, request_size: Int) -> Int {
   if sender?.scope() is some(:loopback | :private | :link_local) {
     max_datagram_size
   } else {

@@ -21,7 +21,7 @@ pub fn Service.new(
 }
 
 // Returns none if the datagram isn't a request, or if not even a refusal fits in `max_size`.
-pub fn Service.respond(edit self, datagram: [u8], now: Now, max_size: Size) -> Text? {
+pub fn Service.respond(edit self, datagram: [u8], now: Now, max_size: Int) -> Text? {
   claim if result is some(reply) { reply.size <= max_size }
 
   // Only a datagram that the feed signed can change a quote.
