@@ -19,10 +19,18 @@ pub type Book { pub readonly max_age: Duration, pub readonly legs: Map<(Code, Co
 
   // A quote's two directions are always replaced together.
   claim every _, leg in @legs { @legs.get((leg.to, leg.from))?.quoted_at == leg.quoted_at }
+  claim every method { @follows(old self) }
 
 pub type Rejection = dated_in_future | superseded
 
 pub fn Book.new(max_age: Duration) -> Book { Book { max_age, legs: Map() } }
+
+// No pair has been forgotten since `earlier`, and any leg that has changed is newer.
+pub spec fn Book.follows(self, earlier: Book) -> Bool {
+  @max_age == earlier.max_age and every key, leg in earlier.legs {
+    @legs.get(key) is some(current) and (current == leg or current.quoted_at > leg.quoted_at)
+  }
+}
 
 pub fn Book.fresh_leg(self, from: Code, to: Code, now: Now) -> read Leg? {
   leg = try @legs.get((from, to))
@@ -33,7 +41,6 @@ pub fn Book.fresh_leg(self, from: Code, to: Code, now: Now) -> read Leg? {
 // A quote that has already expired still replaces an older one, which is how a feed withdraws a
 // pair. Sending the current quote again changes nothing, so the feed can retry.
 pub fn Book.publish(edit self, quote: Quote, now: Now) -> Moment fails Rejection {
-  claim @max_age == old @max_age
   claim if fails { identical(self, old self) }
   claim if succeeds { result == min(quote.expires_at, quote.quoted_at + @max_age) }
   claim if succeeds {
@@ -50,11 +57,7 @@ pub fn Book.publish(edit self, quote: Quote, now: Now) -> Moment fails Rejection
   spec is_newest = previous is none or (previous is some(leg) and leg.quoted_at < quote.quoted_at)
   claim if quote.quoted_at > now.wall + 2s { fails } else if is_newest { succeeds }
 
-  // A leg only ever gives way to a newer one, and other pairs are left alone.
-  claim every key, leg in old @legs {
-    @legs.get(key) is some(current) and (current == leg or current.quoted_at > leg.quoted_at)
-  }
-
+  // Other pairs are left alone.
   claim every from: Code, to: Code {
     (from, to) == (quote.base.code, quote.counter.code)
       or (to, from) == (quote.base.code, quote.counter.code)

@@ -32,6 +32,9 @@ claim before pricing.best_offer(quotes, _, _) {
   any cli.read<Options>(_, _, _, _, _) returned options { quotes.max_age == options.max_age }
 }
 
+// There's one loop for the whole run, so the quotes are never forgotten by starting another.
+claim before serve(_, _) { not serve called }
+
 // Nothing else is sent, so the claims on `serve` cover all that leaves.
 claim never uses network except [net.listen_udp, serve]
 
@@ -50,6 +53,12 @@ fn serve(socket: net.Socket, take service: Service) -> Bool {
     last Udp.receive returned :ok(size, sender)
       and to == sender
       and (reply.size <= size or is_on_private_network(sender))
+  }
+
+  // Each datagram finds the service just as the one before left it.
+  claim before Service.respond(current, _, _, _) {
+    not Service.respond called
+      or (last Service.respond(previous, _, _, _) returned _ and identical(current, previous))
   }
 
   loop {

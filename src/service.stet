@@ -8,7 +8,7 @@ import ./pricing { Goal }
 import ./protocol { Refusal, Request }
 
 pub type Service { currencies: Currencies, feed_key: FeedKey, pub readonly book: Book }
-  claim every method { @book.max_age == old @book.max_age }
+  claim every method { @book.follows(old @book) }
 
 pub fn Service.new(
   take currencies: Currencies,
