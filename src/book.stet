@@ -8,22 +8,28 @@ import ./quote { Quote }
 // maximum age, and shut out every honest quote until its time came.
 const max_clock_skew = 2s
 
+pub type MaxAge = Duration where it > 0s
+
 // One direction of a quote.
 pub data Leg { from: Code, to: Code, exchange: Exchange, quoted_at: Moment, expiry: Expiry }
 
 // An expired leg is kept, since it's what stops an older quote from being accepted again. There's
 // at most one for each ordered pair of the operator's currencies.
-pub type Book { pub readonly max_age: Duration, pub readonly legs: Map<(Code, Code), Leg> }
+pub type Book { pub readonly max_age: MaxAge, pub readonly legs: Map<(Code, Code), Leg> }
   claim every key, leg in @legs { key == (leg.from, leg.to) and leg.from != leg.to }
   claim every _, leg in @legs { leg.expiry.at <= leg.quoted_at + @max_age }
 
-  // A quote's two directions are always replaced together.
-  claim every _, leg in @legs { @legs.get((leg.to, leg.from))?.quoted_at == leg.quoted_at }
+  // A quote's two directions are always replaced together, and expire together.
+  claim every _, leg in @legs {
+    @legs.get((leg.to, leg.from)) is some(back)
+      and (back.quoted_at, back.expiry) == (leg.quoted_at, leg.expiry)
+  }
+
   claim every method { @follows(old self) }
 
 pub type Rejection = dated_in_future | superseded
 
-pub fn Book.new(max_age: Duration) -> Book { Book { max_age, legs: Map() } }
+pub fn Book.new(max_age: MaxAge) -> Book { Book { max_age, legs: Map() } }
 
 // No pair has been forgotten since `earlier`, and any leg that has changed is newer.
 pub spec fn Book.follows(self, earlier: Book) -> Bool {
@@ -56,6 +62,17 @@ pub fn Book.publish(edit self, quote: Quote, now: Now) -> Moment fails Rejection
   spec previous = (old @legs).get((quote.base.code, quote.counter.code))
   spec is_newest = previous is none or (previous is some(leg) and leg.quoted_at < quote.quoted_at)
   claim if quote.quoted_at > now.wall + 2s { fails } else if is_newest { succeeds }
+
+  // On the steady clock, a new quote gets just the time that it had left when it arrived.
+  claim if succeeds and is_newest {
+    @legs[(quote.base.code, quote.counter.code)].expiry.is_set_for(result, now)
+  }
+
+  // Whatever the feed says and however the wall clock is set, nothing that's published now can be
+  // used once the maximum age, and the feed's two seconds of leeway, have gone by.
+  claim every key, leg in @legs {
+    (old @legs).get(key) == leg or leg.expiry.deadline <= now.steady + (@max_age + 2s)
+  }
 
   // Other pairs are left alone.
   claim every from: Code, to: Code {

@@ -3,7 +3,7 @@ import ./samples { after, eur, noon, plain_quote, usd }
 const first = plain_quote(eur, usd, 1.08, 1.10)
 const second = Quote { ..first, bid: 1.09, quoted_at: noon + 1s }
 
-fn book_with(quote: Quote, max_age: Duration = 60s) -> Book {
+fn book_with(quote: Quote, max_age: MaxAge = 60s) -> Book {
   var book = Book(max_age)
   _ = book.publish(quote, after(1s))
   book
@@ -32,6 +32,13 @@ test "setting the clock back doesn't revive a quote, even if it's sent again" {
   expect book.euro_price(set_back) is none
   _ = book.publish(first, set_back)
   expect book.euro_price(set_back) is none
+}
+
+test "on the steady clock, a quote lasts for the time that it had left when it arrived" {
+  var book = Book(60s)
+  _ = book.publish(first, after(each(-2s, 0s, 29s)))
+  expect book.euro_price(Now { ..after(30s - 1us), wall: noon }) == 10_800
+  expect book.euro_price(Now { ..after(30s), wall: noon }) is none
 }
 
 test "the newer quote wins, in whichever order they arrive" {

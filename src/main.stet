@@ -10,14 +10,13 @@ import net
 import serving
 import settings
 import tasks
+import ./book { MaxAge }
 import ./currency { Currencies, Places }
 import ./expiry { Now }
 import ./feed { FeedKey }
 import ./pricing
 import ./protocol
 import ./service { Service }
-
-type MaxAge = Duration where it > 0s
 
 // Converts money through chains of fresh exchange quotes, over UDP. Set FEED_KEY to the key that
 // signs the quotes.

@@ -1,5 +1,5 @@
 // Turns each datagram into its reply. Nothing here waits, or touches the network or the clock.
-import ./book { Book }
+import ./book { Book, MaxAge }
 import ./currency { Currencies }
 import ./expiry { Now }
 import ./feed { FeedKey }
@@ -13,7 +13,7 @@ pub type Service { currencies: Currencies, feed_key: FeedKey, pub readonly book:
 pub fn Service.new(
   take currencies: Currencies,
   take feed_key: FeedKey,
-  max_age: Duration,
+  max_age: MaxAge,
 ) -> Service {
   claim result.book.max_age == max_age
 
