@@ -54,6 +54,23 @@ fn serve(socket: net.Socket, take service: Service) -> Bool {
       and (reply.size <= size or is_on_private_network(sender))
   }
 
+  // Each datagram is judged by the time on both clocks after it arrived.
+  claim before Service.respond(_, _, now, _) {
+    last Clock.now returned wall
+      and last Clock.monotonic returned steady
+      and now == Now { wall, steady }
+      and after Udp.receive returned _ { Clock.now called and Clock.monotonic called }
+  }
+
+  // The service is given the datagram that arrived, and what's sent is its answer.
+  claim before Service.respond(_, datagram, _, _) {
+    last Udp.receive(_, received, _) returned :ok(_, _) and datagram == received
+  }
+
+  claim before Udp.reply(_, _, reply) {
+    last Service.respond returned some(answer) and reply == answer.bytes
+  }
+
   // Each datagram finds the service just as the one before left it.
   claim before Service.respond(current, _, _, _) {
     not Service.respond called

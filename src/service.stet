@@ -4,7 +4,7 @@ import ./currency { Currencies }
 import ./expiry { Now }
 import ./feed { FeedKey }
 import ./exchange { Amount }
-import ./pricing { Goal }
+import ./pricing { Goal, Order }
 import ./protocol { Refusal, Request }
 
 pub type Service { currencies: Currencies, feed_key: FeedKey, pub readonly book: Book }
@@ -27,6 +27,19 @@ pub fn Service.respond(edit self, datagram: [u8], now: Now, max_size: Int) -> Te
   // Only a datagram that the feed signed can change a quote.
   claim (old @feed_key).has_signed(datagram) or identical(self, old self)
   claim @feed_key == old @feed_key
+
+  // A well-formed request for a price gets the best offer, or the reason why there's none.
+  claim if protocol.parse_request(datagram) is some(request) and @order_in(request) is some(order) {
+    due = @reply_to(request.id, order, now)
+    if due.size <= max_size {
+      result == due
+    } else {
+      result is none or result == protocol.error_reply(request.id, :unpadded)
+    }
+  }
+
+  // A well-formed quote that the feed signed is given to the book, and nothing else changes it.
+  claim identical(@book, (old self).book_after(datagram, now))
 
   request = try protocol.parse_request(datagram)
   var reply = protocol.ok_reply(request.id, @run(request, datagram, now)) catch refusal {
@@ -75,4 +88,40 @@ fn Service.price(self, arguments: [Str], now: Now, goal: fn(Amount) -> Goal) -> 
   }
 
   protocol.offer_fields(order, offer)
+}
+
+// The rest is only for the claims on `respond`. It's kept apart from the code that they check, so
+// that one slip can't change both.
+
+fn Service.order_in(self, request: Request) -> Order? {
+  {
+    match request.verb {
+      :send => protocol.parse_order(request.arguments, @currencies, amount => :send(amount))
+      :deliver => protocol.parse_order(request.arguments, @currencies, amount => :deliver(amount))
+      :currency | :quote => return none
+    }
+  } catch _ {
+    return none
+  }
+}
+
+fn Service.reply_to(self, id: Str, order: Order, now: Now) -> Text {
+  offer = pricing.best_offer(@book, order, now) catch reason {
+    return protocol.error_reply(
+      id,
+      if reason is :no_chain { :no_chain } else { :unconvertible_amount },
+    )
+  }
+
+  protocol.ok_reply(id, protocol.offer_fields(order, offer))
+}
+
+fn Service.book_after(self, datagram: [u8], now: Now) -> Book {
+  var book = copy @book
+  request = protocol.parse_request(datagram) else return book
+  if request.verb is :quote and @feed_key.has_signed(datagram) {
+    _ = book.publish(protocol.parse_quote(request.arguments, @currencies), now) catch _ {}
+  }
+
+  book
 }
