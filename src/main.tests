@@ -246,6 +246,19 @@ test "a quote needs the feed's signature" {
   })
 }
 
+test "the key is never printed or logged" {
+  with_server(() => {
+    since = checkpoint()
+    kill()
+    start([])
+    _ = publish("EUR USD 1 1 0 0 0")
+    expect ask("QUOTE q unsigned") == "ERR q bad_signature\n"
+    send_sigterm()
+    expect since.output() == "listening on 127.0.0.1:8090\n"
+    expect not since.was_logged(feed_key)
+  })
+}
+
 test "a malformed quote is refused with a reason" {
   with_server(() => {
     for (arguments, reason) in [

@@ -90,6 +90,24 @@ fn Service.price(self, arguments: [Str], now: Now, goal: fn(Amount) -> Goal) -> 
   protocol.offer_fields(order, offer)
 }
 
+// No reply gives away anything about the key, now or through the quotes, beyond whether this
+// datagram was signed with it.
+pub fn Service.hides_its_key(
+  edit self,
+  other_key: FeedKey,
+  datagram: [u8],
+  now: Now,
+  max_size: Int,
+) -> ProofOnly<Bool> fails nothing {
+  claim result
+
+  if @feed_key.has_signed(datagram) != other_key.has_signed(datagram) { return proof_only(true) }
+  var other = Service { ..self, feed_key: other_key }
+  reply = @respond(datagram, now, max_size)
+  other_reply = other.respond(datagram, now, max_size)
+  proof_only(reply == other_reply and identical(other, Service { ..self, feed_key: other_key }))
+}
+
 // The rest is only for the claims on `respond`. It's kept apart from the code that they check, so
 // that one slip can't change both.
 
