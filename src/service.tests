@@ -14,19 +14,27 @@ table Money | code: Str | places: Int {
   jpy       | "JPY"     | 0
   kwd       | "KWD"     | 3
   btc       | "BTC"     | 8
+  sol       | "SOL"     | 9
 }
+
+type Billionths = Int where 1 <= it <= 1_000_000_000_000_000_000
+type Fee = Int where 0 <= it <= 1_000_000_000_000_000_000
 
 data Terms {
   base: Money,
   counter: Money,
-  bid_thousandths: Int where 1 <= it <= 5_000,
-  spread_thousandths: u8,
-  fee_bps: u8,
-  base_fee: u8,
-  counter_fee: u8,
+  rates: (Billionths, Billionths),  // The lower one is the bid.
+  has_exponents: Bool,              // how the rates are written
+  fee_bps: Int where 0 <= it <= 9_999,
+  base_fee: Fee,
+  counter_fee: Fee,
   age_ms: Int where 0 <= it <= 5_000,
   lifetime_ms: u16,
 }
+
+fn Terms.bid(self) -> Int { min(@rates.0, @rates.1) }
+
+fn Terms.ask(self) -> Int { max(@rates.0, @rates.1) }
 
 type PauseMs = Int where 0 <= it <= 4_000
 type Step = publish(Terms) | wait(PauseMs)
@@ -77,14 +85,15 @@ fn Model.convert(self, route: [Money], sent: Int) -> i128 {
     terms = (@latest(from, to) else panic("the route is fresh")).terms
     is_selling = from == terms.base
     fixed_fee = if is_selling { terms.base_fee } else { terms.counter_fee }
-    net = max(amount * (10_000 - Int(terms.fee_bps)) / 10_000 - fixed_fee, 0)
-    (times, over) = if is_selling {
-      (Int(terms.bid_thousandths), 1000)
+    net = max(amount * (10_000 - terms.fee_bps) / 10_000 - fixed_fee, 0)
+
+    // The powers of ten are canceled first, so that the product fits.
+    amount = if is_selling {
+      net * terms.bid() / 10.pow(9 + from.places - to.places)
     } else {
-      (1000, terms.bid_thousandths + terms.spread_thousandths)
+      net * 10.pow(9 + to.places - from.places) / terms.ask()
     }
 
-    amount = net * times * 10.pow(to.places) / (over * 10.pow(from.places))
     if amount > 10.pow(18) { break }
   }
 
@@ -135,9 +144,14 @@ fn Service.ask(edit self, datagram: Str, now_ms: Int) -> Text {
 
 fn signed(message: Str) -> Text { "{message} {codec.hex(sha256.hmac(key, message).to_send())}" }
 
+fn Terms.rate_text(self, billionths: Int) -> Text {
+  if @has_exponents { return "{billionths}e-9" }
+  "{billionths / 10.pow(9)}.{(billionths % 10.pow(9)).zero_pad(9)}"
+}
+
 fn Published.datagram(self) -> Text {
   terms = @terms
-  rates = "{terms.bid_thousandths}e-3 {terms.bid_thousandths + terms.spread_thousandths}e-3"
+  rates = "{terms.rate_text(terms.bid())} {terms.rate_text(terms.ask())}"
   fees = "{terms.fee_bps} {terms.base_fee} {terms.counter_fee}"
   times = "{@quoted_ms} {@quoted_ms + terms.lifetime_ms}"
   signed("QUOTE q {terms.base.code} {terms.counter.code} {rates} {fees} {times}")
@@ -175,27 +189,55 @@ test "every price agrees with the model" (steps: List<Step>, amount: Amount) {
   _ = compare_with_model(steps, amount)
 }
 
+// Rates near 1, and small fees.
+fn ordinary_terms(edit rng: random.Rng) -> Terms {
+  bid = 900_000_000 + rng.below(200_000_000)
+  Terms {
+    base: Money.all[rng.below(Money.all.size)],
+    counter: Money.all[rng.below(Money.all.size)],
+    rates: (bid, bid + rng.below(20_000_000)),
+    has_exponents: rng.below(2) == 0,
+    fee_bps: rng.below(100),
+    base_fee: rng.below(50),
+    counter_fee: rng.below(50),
+    age_ms: rng.below(5_000),
+    lifetime_ms: u16(rng.below(30_000)),
+  }
+}
+
+// From 1 to 10^18, and as likely to have few digits as many.
+fn any_magnitude(edit rng: random.Rng) -> Int { 1 + rng.below(10.pow(1 + rng.below(18))) }
+
 // Generated steps seldom leave many quotes fresh at once, so this makes long chains compete.
 test "prices in a busy market agree with the model" {
   var rng = random.new(1), replies = List<Text>()
   for _ in 0..100 {
-    steps = List.filled_by(20, _ => Step.publish(Terms {
-      base: Money.all[rng.below(5)],
-      counter: Money.all[rng.below(5)],
-      bid_thousandths: 900 + rng.below(200),
-      spread_thousandths: u8(rng.below(20)),
-      fee_bps: u8(rng.below(100)),
-      base_fee: u8(rng.below(50)),
-      counter_fee: u8(rng.below(50)),
-      age_ms: rng.below(5_000),
-      lifetime_ms: u16(rng.below(30_000)),
-    }))
-
-    replies.append(compare_with_model(steps, 1 + rng.below(10.pow(1 + rng.below(18)))))
+    steps = List.filled_by(20, _ => Step.publish(ordinary_terms(edit rng)))
+    replies.append(compare_with_model(steps, any_magnitude(edit rng)))
   }
 
   for legs in 1..=3 {
     expect replies.count(reply => reply.count(",") == legs) > 200
+  }
+}
+
+test "prices agree with the model for rates and fees of every size" {
+  var rng = random.new(2), replies = List<Text>()
+  for _ in 0..100 {
+    steps = List.filled_by(20, _ => Step.publish(Terms {
+      ..ordinary_terms(edit rng),
+      rates: (any_magnitude(edit rng), any_magnitude(edit rng)),
+      fee_bps: rng.below(10_000),
+      base_fee: any_magnitude(edit rng) - 1,
+      counter_fee: any_magnitude(edit rng) - 1,
+    }))
+
+    replies.append(compare_with_model(steps, any_magnitude(edit rng)))
+  }
+
+  expect replies.count(reply => reply == "ERR a unconvertible_amount\n") > 100
+  for legs in 1..=3 {
+    expect replies.count(reply => reply.count(",") == legs) > 100
   }
 }
 
