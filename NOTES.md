@@ -26,6 +26,10 @@
   one whose currencies come first in the alphabet.
 - A chain on which any amount would go over 10^18 is left out, so a worse chain may be offered.
 - A quote for EUR/USD and one for USD/EUR are for the same pair.
+- A quote that's made at the same time as the pair's current one gets `OK` if it has the same rates,
+  fees and `expires`, and otherwise `superseded`. Neither changes anything. Turned the other way
+  round, it only counts as the same if both quotes' rates are 10^(counter's places − base's places),
+  such as 1 for EUR/USD.
 - A newer quote replaces an older one even if it has expired by the time it arrives. It gets `OK`,
   with an `expires` that has passed.
 - A quote expires when either the wall clock or the time elapsed since it arrived says so. Setting

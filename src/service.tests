@@ -28,7 +28,7 @@ data Terms {
   fee_bps: Int where 0 <= it <= 9_999,
   base_fee: Fee,
   counter_fee: Fee,
-  age_ms: Int where 0 <= it <= 5_000,
+  age_ms: Int where -3_000 <= it <= 25_000,  // by the wall clock, when it's first sent
   lifetime_ms: u16,
 }
 
@@ -37,28 +37,72 @@ fn Terms.bid(self) -> Int { min(@rates.0, @rates.1) }
 fn Terms.ask(self) -> Int { max(@rates.0, @rates.1) }
 
 type PauseMs = Int where 0 <= it <= 4_000
-type Step = publish(Terms) | wait(PauseMs)
+type JumpMs = Int where -30_000 <= it <= 30_000
+
+// `resend` repeats an earlier datagram, and `set_clock` moves the wall clock alone.
+type Step = publish(Terms) | resend(u8) | wait(PauseMs) | set_clock(JumpMs)
 
 data Published { terms: Terms, quoted_ms: Int }
-data Model { quotes: List<Published> = [], now_ms: Int = 1_000_000 }
 
-// Of two quotes with the same time, the first stays.
-fn Model.latest(self, a: Money, b: Money) -> Published? {
-  var latest: Published? = none
-  for quote in @quotes {
-    if not [(a, b), (b, a)].has((quote.terms.base, quote.terms.counter)) { continue }
-    if quote.quoted_ms > (latest?.quoted_ms else 0) { latest = quote }
+fn Published.expires_ms(self) -> Int { @quoted_ms + min(Int(@terms.lifetime_ms), max_age_ms) }
+
+// Whether a quote for the same pair is taken to say the same, as NOTES.md describes.
+fn Published.repeats(self, other: Published) -> Bool {
+  (a, b) = (@terms, other.terms)
+  if (@quoted_ms, @expires_ms(), a.fee_bps) != (other.quoted_ms, other.expires_ms(), b.fee_bps) {
+    return false
   }
 
-  latest
+  if a.base == b.base {
+    (a.bid(), a.ask(), a.base_fee, a.counter_fee) == (b.bid(), b.ask(), b.base_fee, b.counter_fee)
+  } else {
+    a.is_reversible()
+      and b.is_reversible()
+      and (a.base_fee, a.counter_fee) == (b.counter_fee, b.base_fee)
+  }
 }
 
-// A missing quote counts as one that expired long ago.
-fn Model.expiry(self, route: [Money]) -> Int {
+fn Terms.is_reversible(self) -> Bool {
+  @bid() == @ask() and @bid() == 10.pow(9 + @counter.places - @base.places)
+}
+
+// Where the server keeps a deadline, the model counts down the time that's left.
+data Accepted { quote: Published, left_ms: Int }
+data Model { accepted: List<Accepted> = [], wall_ms: Int = 1_800_000_000_000, elapsed_ms: Int = 0 }
+
+fn Model.wait(edit self, ms: Int) {
+  @wall_ms += ms
+  @elapsed_ms += ms
+  for edit held in @accepted { held.left_ms -= ms }
+}
+
+fn Model.latest(self, a: Money, b: Money) -> Accepted? {
+  @accepted.last_where(
+    held => [(a, b), (b, a)].has((held.quote.terms.base, held.quote.terms.counter))
+  )
+}
+
+// Returns the reply to the feed.
+fn Model.publish(edit self, quote: Published) -> Text {
+  if quote.terms.base == quote.terms.counter { return "ERR q same_currency\n" }
+  if quote.quoted_ms > @wall_ms + 2_000 { return "ERR q dated_in_future\n" }
+  held = @latest(quote.terms.base, quote.terms.counter)?.quote
+  if held is some(rival) and rival.quoted_ms >= quote.quoted_ms {
+    if not quote.repeats(rival) { return "ERR q superseded\n" }
+  } else {
+    @accepted.push(Accepted { quote, left_ms: quote.expires_ms() - @wall_ms })
+  }
+
+  "OK q expires={quote.expires_ms()}\n"
+}
+
+// Returns none if a quote on the route is missing or has expired.
+fn Model.expiry(self, route: [Money]) -> Int? {
   var earliest = Int.max_value()
   for i in 1..route.size {
-    quote = @latest(route[i - 1], route[i]) else return 0
-    earliest = min(earliest, quote.quoted_ms + min(Int(quote.terms.lifetime_ms), max_age_ms))
+    held = try @latest(route[i - 1], route[i])
+    if held.left_ms <= 0 or held.quote.expires_ms() <= @wall_ms { return none }
+    earliest = min(earliest, held.quote.expires_ms())
   }
 
   earliest
@@ -74,7 +118,7 @@ fn Model.fresh_routes(self, from: Money, to: Money) -> List<List<Money>> {
     }
   }
 
-  routes.filter(route => @expiry(route) > @now_ms)
+  routes.filter(route => @expiry(route) is not none)
 }
 
 // Returns more than the largest amount if any amount on the way is.
@@ -82,7 +126,7 @@ fn Model.convert(self, route: [Money], sent: Int) -> i128 {
   var amount = i128(sent)
   for i in 1..route.size {
     (from, to) = (route[i - 1], route[i])
-    terms = (@latest(from, to) else panic("the route is fresh")).terms
+    terms = (@latest(from, to) else panic("the route is fresh")).quote.terms
     is_selling = from == terms.base
     fixed_fee = if is_selling { terms.base_fee } else { terms.counter_fee }
     net = max(amount * (10_000 - terms.fee_bps) / 10_000 - fixed_fee, 0)
@@ -121,7 +165,7 @@ fn Model.reply(self, verb: Str, amount: Int, from: Money, to: Money) -> Text {
     (
       sent,
       -Int(received),
-      -@expiry(route),
+      -(@expiry(route) else panic("the route is fresh")),
       route.size,
       route.map(money => Text(money.code)).join(","),
     )
@@ -137,8 +181,8 @@ fn new_service() -> Service {
   Service(currencies, FeedKey.of(key) else panic("it's long enough"), max_age_ms * 1ms)
 }
 
-fn Service.ask(edit self, datagram: Str, now_ms: Int) -> Text {
-  now = Now { wall: Moment.from_ms(now_ms), steady: Clock.monotonic() + now_ms * 1ms }
+fn Service.ask(edit self, datagram: Str, wall_ms: Int, elapsed_ms: Int = 0) -> Text {
+  now = Now { wall: Moment.from_ms(wall_ms), steady: Clock.monotonic() + elapsed_ms * 1ms }
   @respond(datagram, now, protocol.max_datagram_size) else panic("a request gets a reply")
 }
 
@@ -157,25 +201,35 @@ fn Published.datagram(self) -> Text {
   signed("QUOTE q {terms.base.code} {terms.counter.code} {rates} {fees} {times}")
 }
 
-// Takes the steps, asks for a price between every two currencies, and returns the replies.
+// Takes the steps, asks for a price between every two currencies, and returns all the replies.
 fn compare_with_model(steps: [Step], amount: Amount) -> List<Text> {
-  var service = new_service(), model = Model {}
+  var service = new_service(), model = Model {}, sent = List<Published>(), replies = List<Text>()
   for step in steps {
-    match step {
-      :wait(ms) => model.now_ms += ms
-      :publish(terms) => {
-        quote = Published { terms, quoted_ms: model.now_ms - terms.age_ms }
-        _ = service.ask(quote.datagram(), model.now_ms)
-        model.quotes.push(quote)
+    quote = match step {
+      :publish(terms) => Published { terms, quoted_ms: model.wall_ms - terms.age_ms }
+      :resend(_) if sent.is_empty() => continue
+      :resend(index) => sent[index % sent.size]
+      :wait(ms) => {
+        model.wait(ms)
+        continue
+      }
+      :set_clock(ms) => {
+        model.wall_ms += ms
+        continue
       }
     }
+
+    reply = service.ask(quote.datagram(), model.wall_ms, model.elapsed_ms)
+    expect reply == model.publish(quote)
+    sent.push(quote)
+    replies.push(reply)
   }
 
-  var replies = List<Text>()
   for from in Money.all {
     for to in Money.all.filter(money => money != from) {
       for verb in ["SEND", "DELIVER"] {
-        reply = service.ask("{verb} a {amount} {from.code} {to.code}", model.now_ms)
+        reply =
+          service.ask("{verb} a {amount} {from.code} {to.code}", model.wall_ms, model.elapsed_ms)
         expect reply == model.reply(verb, amount, from, to)
         replies.push(reply)
       }
@@ -185,7 +239,7 @@ fn compare_with_model(steps: [Step], amount: Amount) -> List<Text> {
   replies
 }
 
-test "every price agrees with the model" (steps: List<Step>, amount: Amount) {
+test "every reply agrees with the model" (steps: List<Step>, amount: Amount) {
   _ = compare_with_model(steps, amount)
 }
 
@@ -238,6 +292,42 @@ test "prices agree with the model for rates and fees of every size" {
   expect replies.count(reply => reply == "ERR a unconvertible_amount\n") > 100
   for legs in 1..=3 {
     expect replies.count(reply => reply.count(",") == legs) > 100
+  }
+}
+
+// With so few rates and times, chains tie, quotes clash, and requests fall on the instant of
+// expiry.
+fn coarse_step(edit rng: random.Rng) -> Step {
+  match rng.below(10) {
+    0 => :wait(1_000 * rng.below(5))
+    1 => :set_clock(1_000 * (rng.below(13) - 8))
+    2 | 3 => :resend(u8(rng.below(256)))
+    else => {
+      (base, counter) = (Money.all[rng.below(4)], Money.all[rng.below(4)])
+      one_for_one = 10.pow(9 + base.places - counter.places)
+      :publish(Terms {
+        base,
+        counter,
+        rates: (one_for_one, one_for_one * (1 + rng.below(5) / 4)),
+        has_exponents: rng.below(2) == 0,
+        fee_bps: rng.below(10) / 9,
+        base_fee: rng.below(10) / 9,
+        counter_fee: rng.below(10) / 9,
+        age_ms: 1_000 * (rng.below(6) - 3),
+        lifetime_ms: u16(5_000 * rng.below(7)),
+      })
+    }
+  }
+}
+
+test "replies agree with the model when quotes clash, chains tie and the clock is set" {
+  var rng = random.new(3), replies = List<Text>()
+  for _ in 0..300 {
+    replies.append(compare_with_model(List.filled_by(40, _ => coarse_step(edit rng)), 100))
+  }
+
+  for start in ["OK q", "ERR q superseded", "ERR q dated_in_future", "OK a", "ERR a no_chain"] {
+    expect replies.count(reply => reply.starts_with(start)) > 500
   }
 }
 
