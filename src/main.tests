@@ -124,6 +124,7 @@ test "a malformed request for a price is refused with a reason" {
         ("100 EUR EUR", "same_currency"),
         ("0 EUR USD", "bad_amount"),
         ("-1 EUR USD", "bad_amount"),
+        ("+1 EUR USD", "bad_amount"),
         ("1.50 EUR USD", "bad_amount"),
         ("1000000000000000001 EUR USD", "bad_amount"),
         ("99999999999999999999999 EUR USD", "bad_amount"),
@@ -173,6 +174,14 @@ test "a client can look up a currency's smallest unit" {
     expect ask("CURRENCY b KWD\r\n") == "OK b places=3\n"
     expect ask("CURRENCY c XXX") == "ERR c unknown_currency\n"
     expect ask("CURRENCY d") == "ERR d bad_request\n"
+    expect ask("CURRENCY e USD EUR") == "ERR e bad_request\n"
+  })
+}
+
+test "an id may be any 64 printable characters" {
+  with_server(() => {
+    id = "!".pad_end(64, '~')
+    expect ask("CURRENCY {id} USD") == "OK {id} places=2\n"
   })
 }
 
@@ -183,6 +192,9 @@ test "a datagram that isn't a request gets no reply" {
     expect ask("CURRENCY") == ""
     expect ask("CURRENCY {"a".repeat(65)} USD") == ""
     expect ask("CURRENCY é USD") == ""
+    expect ask("CURRENCY {Char(u8(0x1b))} USD") == ""
+    expect ask("CURRENCY {Char(u8(0x7f))} USD") == ""
+    expect ask("SENDING a 100 EUR USD") == ""
     expect ask([0xff, 0, 1]) == ""
     expect ask("CURRENCY a USD".pad_end(1201)) == ""
     expect ask("CURRENCY a USD".pad_end(1200)) == "OK a places=2\n"
@@ -275,6 +287,8 @@ test "a malformed quote is refused with a reason" {
       ("EUR USD 1 1 0 -1 0 5 5", "bad_fee"),
       ("EUR USD 1 1 0 0 1000000000000000001 5 5", "bad_fee"),
       ("EUR USD 1 1 0 0 0 5 4", "bad_time"),
+      ("EUR USD 1 1 0 0 0 now 5", "bad_time"),
+      ("EUR USD 1 1 0 0 0 -5 5", "bad_time"),
       ("EUR USD 1 1 0 0 0 5 9223372036854775807", "bad_time"),
     ] {
       expect ask(signed("QUOTE q {arguments}")) == "ERR q {reason}\n"

@@ -359,6 +359,21 @@ test "a sender at a public address has to pad its request" {
 }
 
 test "a sender on a private network doesn't" {
-  address = each("127.0.0.1", "10.1.2.3", "::ffff:192.168.0.9", "::1", "fd00::1")
+  address = each("127.0.0.1", "10.1.2.3", "::ffff:192.168.0.9", "::1", "fd00::1", "169.254.1.2")
   expect reply_to(address, "SEND a 100 USD EUR") == dollar_in_euros
+}
+
+test "200 bytes are enough padding for the longest reply" {
+  var service = new_service()
+  last_ms = 576_460_752_000_000  // This is near the end of the clock's range.
+  for pair in ["USD EUR 1 1", "EUR JPY 100 100", "JPY KWD 0.001 0.001"] {
+    _ = service.ask(signed("QUOTE q {pair} 0 0 0 {last_ms} {last_ms + 1}"), last_ms)
+  }
+
+  id = "a".repeat(64)
+  amount = 10.pow(18)
+  reply = service.ask("SEND {id} {amount} USD KWD", last_ms)
+  expect reply
+    == "OK {id} send={amount} receive={amount} chain=USD,EUR,JPY,KWD expires={last_ms + 1}\n"
+  expect reply.size <= 200
 }
