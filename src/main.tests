@@ -211,29 +211,41 @@ fn ask_from(address: Str, datagram: Str) -> Text {
   reply.utf8_lossy()
 }
 
-// A scene's clients are all on the loopback address, so this runs `serve` without one.
-test "a public sender never gets more bytes than it sent, and a private one does" {
+// Runs `serve` without a scene, whose clients are all on the loopback address and whose sockets
+// never fail.
+fn while_serving(clients: fn()) {
   currencies = Currencies(Map.of_pairs([("EUR", 2), ("USD", 2)]))
   service = Service(currencies, FeedKey.of(feed_key) else panic("it's long enough"), 60s)
   socket = net.listen_udp("127.0.0.1", 8090)
-  tasks.cancel_when(
-    () => {
-      now = Clock.now()
-      expires = (now + 30s).ms()
-      expect ask_from("8.8.4.4", quote_datagram("EUR USD 1 1 0 0 0", now))
-        == "OK q expires={expires}\n"
+  tasks.cancel_when(clients, () => { expect serve(socket, service) })
+}
 
-      request = "SEND a 100 EUR USD"
-      answer = "OK a send=100 receive=100 chain=EUR,USD expires={expires}\n"
-      expect ask_from("10.1.2.3", request) == answer
-      for address in ["8.8.8.8", "100.64.0.1"] {
-        expect ask_from(address, request.pad_end(answer.size)) == answer
-        expect ask_from(address, request.pad_end(answer.size - 1)) == "ERR a unpadded\n"
-        expect ask_from(address, "SEND a") == ""
-      }
-    },
-    () => { _ = serve(socket, service) },
-  )
+test "a public sender never gets more bytes than it sent, and a private one does" {
+  while_serving(() => {
+    now = Clock.now()
+    expires = (now + 30s).ms()
+    expect ask_from("8.8.4.4", quote_datagram("EUR USD 1 1 0 0 0", now))
+      == "OK q expires={expires}\n"
+
+    request = "SEND a 100 EUR USD"
+    answer = "OK a send=100 receive=100 chain=EUR,USD expires={expires}\n"
+    expect ask_from("10.1.2.3", request) == answer
+    for address in ["8.8.8.8", "100.64.0.1"] {
+      expect ask_from(address, request.pad_end(answer.size)) == answer
+      expect ask_from(address, request.pad_end(answer.size - 1)) == "ERR a unpadded\n"
+      expect ask_from(address, "SEND a") == ""
+    }
+  })
+}
+
+test "the server carries on after a reply that can't be sent, or a passing error" {
+  Udp.receive.answer_next(each(:refused, :timed_out))
+  Udp.reply.answer_next(each(:refused, :timed_out))
+  while_serving(() => {
+    _ = tasks.sleep(1ms)  // This lets the server be the first to receive.
+    expect ask_from("10.1.2.3", "CURRENCY a USD") == ""
+    expect ask_from("10.1.2.3", "CURRENCY a USD") == "OK a places=2\n"
+  })
 }
 
 test "the feed is told when its quote expires, or why it wasn't taken" {
@@ -329,5 +341,16 @@ test "the server stops cleanly when it's told to" {
     since = checkpoint()
     send_sigterm()
     expect since.exit_codes() == [0] and checkpoint().at - since.at < 1000
+  })
+}
+
+test "the exit code is 1 if the socket fails" {
+  Udp.receive.answer_next(:closed)
+  expect exit_code() == 1
+}
+
+test "the exit code is 1 if the port is taken" {
+  with_server(() => {
+    expect run_command("--listen 127.0.0.1:8090 --currencies currencies.json").exit_code == 1
   })
 }
