@@ -71,6 +71,11 @@ pub fn best_offer(book: Book, order: Order, now: Now) -> Offer fails NoOffer {
     }
   }
 
+  // The amount is only blamed if there's a chain.
+  claim if fails :unconvertible_amount {
+    any legs: List<Leg> { is_chain(legs, book, order.from, order.to, now) }
+  }
+
   var best: Offer? = none, has_chain = false
   for _, leg in book.legs {
     // The best so far is a real offer, and no chain whose pivot has been visited beats it.
@@ -83,6 +88,10 @@ pub fn best_offer(book: Book, order: Order, now: Now) -> Offer fails NoOffer {
           and not _rest.has((pivot(legs).from, pivot(legs).to)) {
         has_chain and is_unbeaten_by(best, legs, order.goal)
       }
+    }
+
+    invariant if has_chain {
+      any legs: List<Leg> { is_chain(legs, book, order.from, order.to, now) }
     }
 
     legs = chain_around(leg, book, order, now) else continue

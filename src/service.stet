@@ -15,7 +15,7 @@ pub fn Service.new(
   take feed_key: FeedKey,
   max_age: MaxAge,
 ) -> Service {
-  claim result.book.max_age == max_age
+  claim result.book.max_age == max_age and result.book.legs.is_empty()
 
   Service { currencies, feed_key, book: Book(max_age) }
 }
