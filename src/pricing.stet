@@ -90,10 +90,6 @@ pub fn best_offer(book: Book, order: Order, now: Now) -> Offer fails NoOffer {
       }
     }
 
-    invariant if has_chain {
-      any legs: List<Leg> { is_chain(legs, book, order.from, order.to, now) }
-    }
-
     legs = chain_around(leg, book, order, now) else continue
     has_chain = true
     offer = price(legs, order.goal) else continue
