@@ -80,20 +80,46 @@ reach the port can ask for prices, and replies aren't signed, so run it on a net
 
 ## What's proved, and what's tested
 
-Proved, for every set of quotes and every amount:
-- An answer uses only the pairs' current quotes, none of which had expired when the server took up
-  the request. It expires exactly when the first of them does.
+**Proved about prices,** for every set of quotes and every amount:
+- A well-formed `SEND` or `DELIVER` is answered with the best offer, or with the right reason why
+  there's none, unless that reply is too long for its sender.
+- An answer uses only the pairs' current quotes, none of which had expired on either clock. Both
+  clocks are read after the request is received. The answer expires exactly when the first of its
+  quotes does.
 - An answer's amounts are exactly what its chain gives, by the rule above. No exchange pays more
   than its exact rate and fees would, and changing money back through the same quote never gains.
 - No chain of up to three fresh quotes, with no currency twice and no amount over 10^18, gives a
-  better price. If any such chain can carry the amount, there is an answer.
+  better price. If any such chain can carry the amount, there is an offer.
 - With the same quotes at the same instant, sending what `DELIVER` asked for delivers just what it
   said, which is at least the amount wanted.
-- A quote is only ever replaced by a newer one, and only by a datagram that passes the signature
-  check.
-- Nothing that arrives can make the server panic.
 
-Only tested: reading requests and writing replies, the signature check itself, how ties are broken,
-expiry when the clock is set back, padding for public senders, starting and stopping. Replies are
-also compared with a slow model, and the built server is run with a quote for every pair of 180
-currencies.
+**Proved about quotes,** from start-up until the server stops:
+- A quote is never forgotten. It's only ever replaced by a newer one for the same pair, and only by
+  a datagram that passes the signature check.
+- A well-formed, signed quote takes effect if it's the pair's newest and isn't dated in the future.
+- A quote expires at `EXPIRES_AT` or at the age given by `--max-age`, whichever is first. By the
+  steady clock it gets exactly the time that it had left when it arrived, which is never more than
+  `--max-age` and two seconds. Neither sending it again nor setting the wall clock back adds to that.
+
+**Proved about the server:**
+- A datagram gets at most one reply, which goes to its sender. Unless that's a loopback, private or
+  link-local address, the reply is no longer than the datagram. Nothing else is sent.
+- No reply depends on `FEED_KEY`, except through which datagrams pass the signature check. This
+  says nothing about how long a reply takes.
+- Nothing that arrives can make the server panic. No rule above rests on a check of the server's own
+  answer at run time.
+
+**Where the proofs stop.** They take a request as it was parsed, and an offer before it's written as
+text. They trust the system's clocks, and what the socket says of a datagram's size and sender. So
+these are only tested:
+- reading requests, the list of currencies and the settings, and writing replies
+- the signature check itself, that it uses `FEED_KEY`, and that the key isn't printed or logged
+- the replies to `QUOTE`, to `CURRENCY` and to malformed requests
+- how ties are broken
+- that the loop answers each request it receives, that a private sender needs no padding, and that
+  200 bytes are enough for a public one
+- starting, stopping, and what happens when the socket fails
+
+Replies to `QUOTE`, `SEND` and `DELIVER` are also compared with a slow model, over the whole range of
+rates, fees and amounts, with repeated quotes, and with the wall clock set back and ahead. The built
+server is run with a quote for every pair of 180 currencies.
