@@ -99,6 +99,16 @@ test "a quote is used until the operator's maximum age, whether that's short or 
   })
 }
 
+test "no answer is given once its `expires` has come, though the maximum age has microseconds" {
+  with_server(flags: ["--max-age", "500900us"], () => {
+    now = Clock.now()
+    expires = now.ms() + 500
+    expect ask(quote_datagram("EUR USD 1 1 0 0 0", now)) == "OK q expires={expires}\n"
+    _ = tasks.sleep(Moment.from_ms(expires) - Clock.now())  // `wait` drops the microseconds.
+    expect ask("SEND a 100 EUR USD") == "ERR a no_chain\n"
+  })
+}
+
 test "a quote expires on time when the clock is set back, and at once when it jumps ahead" {
   with_server(() => {
     _ = publish("EUR USD 1 1 0 0 0")
