@@ -19,6 +19,9 @@ pub type Book { pub readonly max_age: MaxAge, pub readonly legs: Map<(Code, Code
   claim every key, leg in @legs { key == (leg.from, leg.to) and leg.from != leg.to }
   claim every _, leg in @legs { leg.expiry.at <= leg.quoted_at + @max_age }
 
+  // Replies give times in milliseconds, so a quote has to expire at one that they can give.
+  claim every _, leg in @legs { leg.expiry.at == leg.expiry.at.round_down(1ms) }
+
   // A quote's two directions are always replaced together, and expire together.
   claim every _, leg in @legs {
     @legs.get((leg.to, leg.from)) is some(back)

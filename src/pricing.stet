@@ -61,6 +61,9 @@ pub fn best_offer(book: Book, order: Order, now: Now) -> Offer fails NoOffer {
     result.is_honest(order.goal) and now.wall < result.expires_at
   }
 
+  // It's still in the future as the client sees it, in whole milliseconds.
+  claim if succeeds { now.wall.ms() < result.expires_at.ms() }
+
   claim every legs: List<Leg> {
     if is_chain(legs, book, order.from, order.to, now) {
       if succeeds {
