@@ -51,7 +51,10 @@ pub fn Book.fresh_leg(self, from: Code, to: Code, now: Now) -> read Leg? {
 // pair. Sending the current quote again changes nothing, so the feed can retry.
 pub fn Book.publish(edit self, quote: Quote, now: Now) -> Moment fails Rejection {
   claim if fails { identical(self, old self) }
-  claim if succeeds { result == min(quote.expires_at, quote.quoted_at + @max_age) }
+  claim if succeeds {
+    result == min(quote.expires_at, quote.quoted_at + @max_age).round_down(1ms)
+  }
+
   claim if succeeds {
     @legs.get((quote.base.code, quote.counter.code)) is some(selling)
       and @legs.get((quote.counter.code, quote.base.code)) is some(buying)
@@ -88,7 +91,7 @@ pub fn Book.publish(edit self, quote: Quote, now: Now) -> Moment fails Rejection
   base = quote.base.code
   counter = quote.counter.code
   quoted_at = quote.quoted_at
-  expires_at = min(quote.expires_at, quoted_at + @max_age)
+  expires_at = min(quote.expires_at, quoted_at + @max_age).round_down(1ms)
   if @holds(quote, expires_at) { return expires_at }
   if @legs.get((base, counter)) is some(held) and held.quoted_at >= quoted_at { fail :superseded }
 
