@@ -109,6 +109,24 @@ test "no answer is given once its `expires` has come, though the maximum age has
   })
 }
 
+test "a withdrawal's rates are never used, though the feed's clock is ahead" {
+  with_server(() => {
+    _ = publish("USD JPY 150 151 0 0 0")
+    withdrawal = quote_datagram("USD JPY 1 1 0 0 0", Clock.now() + 1500ms, lifetime: 0s)
+    expect ask(withdrawal).starts_with("OK q ")
+    expect ask("SEND a 1000000 JPY USD") == "ERR a no_chain\n"
+  })
+}
+
+test "a feed whose clock is ahead doesn't stretch the maximum age" {
+  with_server(flags: ["--max-age", "500ms"], () => {
+    expect ask(quote_datagram("EUR USD 1 1 0 0 0", Clock.now() + 1900ms)).starts_with("OK q ")
+    expect ask("SEND a 100 EUR USD").starts_with("OK a send=100 receive=100 ")
+    wait(500ms)
+    expect ask("SEND a 100 EUR USD") == "ERR a no_chain\n"
+  })
+}
+
 test "a quote expires on time when the clock is set back, and at once when it jumps ahead" {
   with_server(() => {
     _ = publish("EUR USD 1 1 0 0 0")
