@@ -74,10 +74,12 @@ pub fn Book.publish(edit self, quote: Quote, now: Now) -> Moment fails Rejection
     @legs[(quote.base.code, quote.counter.code)].expiry.is_set_for(result, now)
   }
 
-  // Whatever the feed says and however the wall clock is set, nothing that's published now can be
-  // used once the maximum age, and the feed's two seconds of leeway, have gone by.
+  // However the feed's clock and ours are set, nothing that's published now can be used for longer
+  // than the feed or the operator allowed. So a withdrawal's rates are never used.
+  spec allowed = min(quote.expires_at - quote.quoted_at, old @max_age)
   claim every key, leg in @legs {
-    (old @legs).get(key) == leg or leg.expiry.deadline <= now.steady + (@max_age + 2s)
+    (old @legs).get(key) == leg
+      or (leg.expiry.at <= now.wall + allowed and leg.expiry.deadline <= now.steady + allowed)
   }
 
   // Other pairs are left alone.
