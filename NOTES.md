@@ -19,6 +19,7 @@
    money.
 5. No other short chain of fresh quotes would have given me a better price.
 6. Only the feed can set a rate, and a late or repeated datagram never brings an older rate back.
+7. A quote is never used for longer than it was meant to last, so a withdrawal never gives a price.
 
 ## Other rules
 - For `DELIVER`, if several chains cost the same, the one that delivers most wins. After price, a
@@ -27,9 +28,10 @@
 - A chain on which any amount would go over 10^18 is left out, so a worse chain may be offered.
 - A quote for EUR/USD and one for USD/EUR are for the same pair.
 - A quote that's made at the same time as the pair's current one gets `OK` if it has the same rates,
-  fees and `expires`, and otherwise `superseded`. Neither changes anything. Turned the other way
-  round, it only counts as the same if both quotes' rates are 10^(counter's places − base's places),
-  such as 1 for EUR/USD.
+  fees and lifetime (up to the maximum age), and otherwise `superseded`. Neither changes anything.
+  Turned the other way round, it only counts as the same if both quotes' rates are
+  10^(counter's places − base's places), such as 1 for EUR/USD.
+- A quote's expiry is rounded down to a whole millisecond.
 - A newer quote replaces an older one even if it has expired by the time it arrives. It gets `OK`,
   with an `expires` that has passed.
 - A quote expires when either the wall clock or the time elapsed since it arrived says so. Setting

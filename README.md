@@ -50,9 +50,10 @@ since 1970, in UTC. An answer is good until just before its `expires`.
 **Quotes.** `BID` and `ASK` are the price of one whole `BASE` in `COUNTER`, with up to nine decimal
 places. Customers sell `BASE` at the bid, and buy it at the ask. `SIGNATURE` is the HMAC-SHA-256, in
 hex, of all that comes before the space in front of it. A quote replaces the pair's older one, and
-expires at `EXPIRES_AT` or at the maximum age, whichever is first. To withdraw a pair, send a quote
-whose two times are equal. Quotes are kept in memory, so the feed has to send them again after a
-restart.
+expires at `EXPIRES_AT` or at the maximum age, whichever is first. If `QUOTED_AT` is ahead of the
+server's clock, the quote expires that much sooner, so that it's never used for longer than it was
+meant to last. To withdraw a pair, send a quote whose two times are equal. Quotes are kept in memory,
+so the feed has to send them again after a restart.
 
 **Each exchange** takes `FEE_BPS` hundredths of a percent from the money that goes in, rounded up.
 It also takes a fixed fee, which is `BASE_FEE` or `COUNTER_FEE` according to the currency that goes
@@ -96,10 +97,12 @@ reach the port can ask for prices, and replies aren't signed, so run it on a net
 **Proved about quotes,** from start-up until the server stops:
 - A quote is never forgotten. It's only ever replaced by a newer one for the same pair, and only by
   a datagram that passes the signature check.
-- A well-formed, signed quote takes effect if it's the pair's newest and isn't dated in the future.
-- A quote expires at `EXPIRES_AT` or at the age given by `--max-age`, whichever is first. By the
-  steady clock it gets exactly the time that it had left when it arrived, which is never more than
-  `--max-age` and two seconds. Neither sending it again nor setting the wall clock back adds to that.
+- A well-formed, signed quote takes effect if it's the pair's newest and isn't dated over two seconds
+  ahead.
+- A quote expires just when the protocol says. By the steady clock it gets exactly the time that it
+  had left when it arrived. Neither sending it again nor setting the wall clock back adds to that.
+- However any clock is set, a quote is never used for longer than `--max-age`, or than the time from
+  its `QUOTED_AT` to its `EXPIRES_AT`. So a withdrawal's rates are never used.
 
 **Proved about the server:**
 - A datagram gets at most one reply, which goes to its sender. Unless that's a loopback, private or

@@ -4,20 +4,29 @@ import ./exchange { Exchange }
 import ./expiry { Expiry, Now }
 import ./quote { Quote }
 
-// How far the feed's clock may be ahead of ours. A quote from further ahead would outlive the
-// maximum age, and shut out every honest quote until its time came.
+// How far the feed's clock may be ahead of ours. A quote from further ahead would shut out every
+// honest quote until its time came.
 const max_clock_skew = 2s
 
 pub type MaxAge = Duration where it > 0s
 
 // One direction of a quote.
-pub data Leg { from: Code, to: Code, exchange: Exchange, quoted_at: Moment, expiry: Expiry }
+pub data Leg {
+  from: Code,
+  to: Code,
+  exchange: Exchange,
+  quoted_at: Moment,   // by the feed's clock
+  lifetime: Duration,  // how long after it was made the quote may be used
+  expiry: Expiry,
+}
 
 // An expired leg is kept, since it's what stops an older quote from being accepted again. There's
 // at most one for each ordered pair of the operator's currencies.
 pub type Book { pub readonly max_age: MaxAge, pub readonly legs: Map<(Code, Code), Leg> }
   claim every key, leg in @legs { key == (leg.from, leg.to) and leg.from != leg.to }
-  claim every _, leg in @legs { leg.expiry.at <= leg.quoted_at + @max_age }
+  claim every _, leg in @legs {
+    leg.expiry.at <= leg.quoted_at + leg.lifetime and leg.lifetime <= @max_age
+  }
 
   // Replies give times in milliseconds, so a quote has to expire at one that they can give.
   claim every _, leg in @legs { leg.expiry.at == leg.expiry.at.round_down(1ms) }
@@ -51,9 +60,7 @@ pub fn Book.fresh_leg(self, from: Code, to: Code, now: Now) -> read Leg? {
 // pair. Sending the current quote again changes nothing, so the feed can retry.
 pub fn Book.publish(edit self, quote: Quote, now: Now) -> Moment fails Rejection {
   claim if fails { identical(self, old self) }
-  claim if succeeds {
-    result == min(quote.expires_at, quote.quoted_at + @max_age).round_down(1ms)
-  }
+  claim if succeeds { result <= min(quote.expires_at, quote.quoted_at + @max_age) }
 
   claim if succeeds {
     @legs.get((quote.base.code, quote.counter.code)) is some(selling)
@@ -68,6 +75,13 @@ pub fn Book.publish(edit self, quote: Quote, now: Now) -> Moment fails Rejection
   spec previous = (old @legs).get((quote.base.code, quote.counter.code))
   spec is_newest = previous is none or (previous is some(leg) and leg.quoted_at < quote.quoted_at)
   claim if quote.quoted_at > now.wall + 2s { fails } else if is_newest { succeeds }
+
+  // A new quote expires at the feed's time or at the maximum age, less however far ahead it's
+  // dated.
+  spec lead = max(quote.quoted_at - now.wall, 0s)
+  claim if succeeds and is_newest {
+    result == (min(quote.expires_at, quote.quoted_at + @max_age) - lead).round_down(1ms)
+  }
 
   // On the steady clock, a new quote gets just the time that it had left when it arrived.
   claim if succeeds and is_newest {
@@ -93,24 +107,34 @@ pub fn Book.publish(edit self, quote: Quote, now: Now) -> Moment fails Rejection
   base = quote.base.code
   counter = quote.counter.code
   quoted_at = quote.quoted_at
-  expires_at = min(quote.expires_at, quoted_at + @max_age).round_down(1ms)
-  if @holds(quote, expires_at) { return expires_at }
-  if @legs.get((base, counter)) is some(held) and held.quoted_at >= quoted_at { fail :superseded }
+  lifetime = min(quote.expires_at - quoted_at, @max_age)
+  if @legs.get((base, counter)) is some(held) and held.quoted_at >= quoted_at {
+    if @holds(quote, lifetime) { return held.expiry.at }
+    fail :superseded
+  }
 
-  expiry = Expiry(expires_at, now)
-  selling = Leg { from: base, to: counter, exchange: quote.selling_base(), quoted_at, expiry }
+  // A quote that has arrived has been made, even if the feed's clock says that's still to come.
+  made_at = min(quoted_at, now.wall)
+  expiry = Expiry((made_at + lifetime).round_down(1ms), now)
+  selling = Leg {
+    from: base,
+    to: counter,
+    exchange: quote.selling_base(),
+    quoted_at,
+    lifetime,
+    expiry,
+  }
+
   @legs[(base, counter)] = selling
   @legs[(counter, base)] = Leg { ..selling, from: counter, to: base, exchange: quote.buying_base() }
-  expires_at
+  expiry.at
 }
 
 // Whether the pair's two legs have exactly this quote's terms.
-fn Book.holds(self, quote: Quote, expires_at: Moment) -> Bool {
+fn Book.holds(self, quote: Quote, lifetime: Duration) -> Bool {
   selling = @legs.get((quote.base.code, quote.counter.code)) else return false
   buying = @legs.get((quote.counter.code, quote.base.code)) else return false
   selling.exchange == quote.selling_base()
     and buying.exchange == quote.buying_base()
-    and [selling, buying].all(
-      leg => leg.quoted_at == quote.quoted_at and leg.expiry.at == expires_at
-    )
+    and [selling, buying].all(leg => leg.quoted_at == quote.quoted_at and leg.lifetime == lifetime)
 }

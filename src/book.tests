@@ -36,9 +36,19 @@ test "setting the clock back doesn't revive a quote, even if it's sent again" {
 
 test "on the steady clock, a quote lasts for the time that it had left when it arrived" {
   var book = Book(60s)
-  _ = book.publish(first, after(each(-2s, 0s, 29s)))
-  expect book.euro_price(Now { ..after(30s - 1us), wall: noon }) == 10_800
-  expect book.euro_price(Now { ..after(30s), wall: noon }) is none
+  (arrival, end) = each((-2s, 28s), (0s, 30s), (29s, 30s))
+  _ = book.publish(first, after(arrival))
+  expect book.euro_price(Now { ..after(end - 1us), wall: noon }) == 10_800
+  expect book.euro_price(Now { ..after(end), wall: noon }) is none
+}
+
+test "a quote that's dated ahead lasts from when it first arrived, even if it's sent again" {
+  var book = Book(60s)
+  expect book.publish(first, after(-2s)) == noon + 28s
+  expect book.publish(first, after(each(-1s, 5s))) == noon + 28s
+  expect book.publish(Quote { ..first, expires_at: noon + 28s }, after(5s)) fails :superseded
+  expect book.euro_price(after(28s - 1us)) == 10_800
+  expect book.euro_price(after(28s)) is none
 }
 
 test "the newer quote wins, in whichever order they arrive" {
@@ -71,5 +81,5 @@ test "a quote that expires as it's made withdraws the pair" {
 test "the feed's clock may be two seconds ahead, and no more" {
   var book = Book(60s)
   expect book.publish(first, after(-2s - 1us)) fails :dated_in_future
-  expect book.publish(first, after(-2s)) == noon + 30s
+  expect book.publish(first, after(-2s)) == noon + 28s
 }

@@ -9,6 +9,7 @@ fn leg(units_in: Amount, units_out: Amount, fixed_fee: Size = 0, lifetime: Durat
     to: usd.code,
     exchange: Exchange { fee_bps: 0, fixed_fee, units_in, units_out },
     quoted_at: noon,
+    lifetime,
     expiry: Expiry(noon + lifetime, after(0s)),
   }
 }

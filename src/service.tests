@@ -44,6 +44,7 @@ type Step = publish(Terms) | resend(u8) | wait(PauseMs) | set_clock(JumpMs)
 
 data Published { terms: Terms, quoted_ms: Int }
 
+// By the feed's clock.
 fn Published.expires_ms(self) -> Int { @quoted_ms + min(Int(@terms.lifetime_ms), max_age_ms) }
 
 // Whether a quote for the same pair is taken to say the same, as NOTES.md describes.
@@ -67,7 +68,7 @@ fn Terms.is_reversible(self) -> Bool {
 }
 
 // Where the server keeps a deadline, the model counts down the time that's left.
-data Accepted { quote: Published, left_ms: Int }
+data Accepted { quote: Published, expires_ms: Int, left_ms: Int }
 data Model { accepted: List<Accepted> = [], wall_ms: Int = 1_800_000_000_000, elapsed_ms: Int = 0 }
 
 fn Model.wait(edit self, ms: Int) {
@@ -86,14 +87,15 @@ fn Model.latest(self, a: Money, b: Money) -> Accepted? {
 fn Model.publish(edit self, quote: Published) -> Text {
   if quote.terms.base == quote.terms.counter { return "ERR q same_currency\n" }
   if quote.quoted_ms > @wall_ms + 2_000 { return "ERR q dated_in_future\n" }
-  held = @latest(quote.terms.base, quote.terms.counter)?.quote
-  if held is some(rival) and rival.quoted_ms >= quote.quoted_ms {
-    if not quote.repeats(rival) { return "ERR q superseded\n" }
-  } else {
-    @accepted.push(Accepted { quote, left_ms: quote.expires_ms() - @wall_ms })
+  held = @latest(quote.terms.base, quote.terms.counter)
+  if held is some(rival) and rival.quote.quoted_ms >= quote.quoted_ms {
+    if not quote.repeats(rival.quote) { return "ERR q superseded\n" }
+    return "OK q expires={rival.expires_ms}\n"
   }
 
-  "OK q expires={quote.expires_ms()}\n"
+  expires_ms = quote.expires_ms() - max(quote.quoted_ms - @wall_ms, 0)
+  @accepted.push(Accepted { quote, expires_ms, left_ms: expires_ms - @wall_ms })
+  "OK q expires={expires_ms}\n"
 }
 
 // Returns none if a quote on the route is missing or has expired.
@@ -101,8 +103,8 @@ fn Model.expiry(self, route: [Money]) -> Int? {
   var earliest = Int.max_value()
   for i in 1..route.size {
     held = try @latest(route[i - 1], route[i])
-    if held.left_ms <= 0 or held.quote.expires_ms() <= @wall_ms { return none }
-    earliest = min(earliest, held.quote.expires_ms())
+    if held.left_ms <= 0 or held.expires_ms <= @wall_ms { return none }
+    earliest = min(earliest, held.expires_ms)
   }
 
   earliest
