@@ -2,6 +2,7 @@
 import codec
 import fake_net
 import sha256
+import system
 import tasks
 import server/scenarios {
   checkpoint, kill, move_clock, run_command, send_sigterm, start, udp_connect_to, wait, write_bytes,
@@ -35,7 +36,7 @@ fn ask(datagram: [u8], client: Str = "client") -> Text {
   write_bytes(client, datagram, 100ms).bytes().utf8_lossy()
 }
 
-fn signed(message: Str, key: Str = feed_key) -> Text {
+fn signed(message: Str, key: [u8] = feed_key) -> Text {
   "{message} {codec.hex(sha256.hmac(key, message).to_send())}\n"
 }
 
@@ -298,6 +299,13 @@ test "a quote needs the feed's signature" {
   })
 }
 
+test "a key is the bytes that the operator gave, even if they aren't text" {
+  key = List.filled_by(16, i => u8(0xf0 + i))
+  with_server(flags: ["FEED_KEY={system.decode_file_name(key)}"], () => {
+    expect ask(signed("QUOTE q EUR USD 1 1 0 0 0 5 5", key)) == "OK q expires=5\n"
+  })
+}
+
 test "the key is never printed or logged" {
   with_server(() => {
     since = checkpoint()
@@ -353,6 +361,10 @@ fn exit_code(list: Str = currency_list, key: Str = feed_key, flags: Str = "") ->
 
 test "a missing or short key stops the server from starting" {
   expect exit_code(key: each("", "fifteen letters")) == 2
+}
+
+test "a key that isn't text needs 16 bytes too" {
+  expect exit_code(key: system.decode_file_name(List.filled(each(4, 15), u8(0xff)))) == 2
 }
 
 test "a maximum age of nothing stops the server from starting" {
