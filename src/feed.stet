@@ -14,7 +14,7 @@ pub fn FeedKey.of(key: [u8]) -> FeedKey? {
 
 pub fn FeedKey.from_env() -> FeedKey {
   secret = settings.secret("FEED_KEY") else fail settings.invalid("FEED_KEY", "isn't set")
-  FeedKey.of(secret.expose())
+  FeedKey.of(secret.expose().exact_bytes())
     else fail settings.invalid("FEED_KEY", "must have at least {min_key_size} bytes")
 }
 
