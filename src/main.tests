@@ -214,6 +214,14 @@ test "an id may be any 64 printable characters" {
   })
 }
 
+test "a request is refused with a reason even if its arguments aren't UTF-8" {
+  with_server(() => {
+    pound_sign = [u8(0xa3)]  // in Latin-1
+    expect ask(concat(["SEND a ", pound_sign, "100 GBP USD"])) == "ERR a bad_amount\n"
+    expect ask(concat(["CURRENCY b ", pound_sign])) == "ERR b unknown_currency\n"
+  })
+}
+
 test "a datagram that isn't a request gets no reply" {
   with_server(() => {
     expect ask("ERR a bad_request\n") == ""
