@@ -183,7 +183,7 @@ fn new_service() -> Service {
   Service(currencies, FeedKey.of(key) else panic("it's long enough"), max_age_ms * 1ms)
 }
 
-fn Service.ask(edit self, datagram: Str, wall_ms: Int, elapsed_ms: Int = 0) -> Text {
+fn Service.ask(edit self, datagram: [u8], wall_ms: Int, elapsed_ms: Int = 0) -> Text {
   now = Now { wall: Moment.from_ms(wall_ms), steady: Clock.monotonic() + elapsed_ms * 1ms }
   @respond(datagram, now, protocol.max_datagram_size) else panic("a request gets a reply")
 }
@@ -339,6 +339,16 @@ test "any words get a reply with their id, and leave the quotes alone" (
 ) {
   var service = new_service()
   reply = service.ask("{verb.word} a {words.join(" ")}", 0)
+  expect reply.starts_with("OK a ") or reply.starts_with("ERR a ")
+  expect service.book.legs.is_empty()
+}
+
+test "any bytes after a verb and an id get a reply, and leave the quotes alone" (
+  verb: protocol.Verb,
+  arguments: List<u8>,
+) {
+  var service = new_service()
+  reply = service.ask(concat(["{verb.word} a ", arguments]), 0)
   expect reply.starts_with("OK a ") or reply.starts_with("ERR a ")
   expect service.book.legs.is_empty()
 }
