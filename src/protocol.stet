@@ -19,7 +19,7 @@ pub table Verb | word: Str {
 }
 
 // The client chooses the id, and uses it to match a reply to its request.
-pub data Request { verb: Verb, id: Str, arguments: List<Str> }
+pub data Request { verb: Verb, id: Str, arguments: List<[u8]> }
 
 // A reply gives the case's name as its reason.
 pub type Refusal =
@@ -40,22 +40,21 @@ pub type Refusal =
 // Returns none for a datagram that must get no reply. That includes any reply, since two servers
 // that answered each other's errors would never stop.
 pub fn parse_request(datagram: [u8]) -> Request? {
-  words = (try datagram.utf8()).words().list()
+  words = datagram.words().list()
   [word, id, ..] = words[..] else return none
-  verb = try Verb.all.first_where(verb => verb.word == word)
-  if not is_id(id) { return none }
-  Request { verb, id, arguments: copy words[2..] }
+  verb = try Verb.all.first_where(verb => verb.word.bytes == word)
+  Request { verb, id: try parse_id(id), arguments: copy words[2..] }
 }
 
-fn is_id(word: Str) -> Bool {
-  word.size <= max_id_size and word.bytes.all(byte => byte is '!'..='~')
+fn parse_id(word: [u8]) -> Str? {
+  if word.size <= max_id_size and word.all(byte => byte is '!'..='~') { word.utf8() } else { none }
 }
 
-pub fn parse_currency(word: Str, currencies: Currencies) -> Currency fails Refusal {
+pub fn parse_currency(word: [u8], currencies: Currencies) -> Currency fails Refusal {
   currencies.find(word) else fail :unknown_currency
 }
 
-fn parse_pair(first: Str, second: Str, currencies: Currencies) -> (Currency, Currency)
+fn parse_pair(first: [u8], second: [u8], currencies: Currencies) -> (Currency, Currency)
     fails Refusal {
   pair = (parse_currency(first, currencies), parse_currency(second, currencies))
   if pair.0.code == pair.1.code { fail :same_currency }
@@ -63,7 +62,7 @@ fn parse_pair(first: Str, second: Str, currencies: Currencies) -> (Currency, Cur
 }
 
 // `goal` says which of the two amounts the request gives.
-pub fn parse_order(arguments: [Str], currencies: Currencies, goal: fn(Amount) -> Goal) -> Order
+pub fn parse_order(arguments: [[u8]], currencies: Currencies, goal: fn(Amount) -> Goal) -> Order
     fails Refusal {
   [amount, from_name, to_name] = arguments else fail :bad_request
   (from, to) = parse_pair(from_name, to_name, currencies)
@@ -71,7 +70,7 @@ pub fn parse_order(arguments: [Str], currencies: Currencies, goal: fn(Amount) ->
 }
 
 // The last argument is the signature, which the caller checks.
-pub fn parse_quote(arguments: [Str], currencies: Currencies) -> Quote fails Refusal {
+pub fn parse_quote(arguments: [[u8]], currencies: Currencies) -> Quote fails Refusal {
   if arguments.size != 10 { fail :bad_request }
   (base, counter) = parse_pair(arguments[0], arguments[1], currencies)
 
@@ -90,14 +89,14 @@ pub fn parse_quote(arguments: [Str], currencies: Currencies) -> Quote fails Refu
   Quote { base, counter, bid, ask, fee_bps, base_fee, counter_fee, quoted_at, expires_at }
 }
 
-fn parse_amount(word: Str) -> Amount? { Amount.of(try word.parse_digits(10)) }
+fn parse_amount(word: [u8]) -> Amount? { Amount.of(try word.parse_digits(10)) }
 
-fn parse_basis_points(word: Str) -> BasisPoints? { BasisPoints.of(try word.parse_digits(10)) }
+fn parse_basis_points(word: [u8]) -> BasisPoints? { BasisPoints.of(try word.parse_digits(10)) }
 
-fn parse_fixed_fee(word: Str) -> FixedFee? { FixedFee.of(try word.parse_digits(10)) }
+fn parse_fixed_fee(word: [u8]) -> FixedFee? { FixedFee.of(try word.parse_digits(10)) }
 
 // A time is a count of milliseconds since 1970.
-fn parse_time(word: Str) -> Moment? { Moment.checked_from_ms(try word.parse_digits(10)) }
+fn parse_time(word: [u8]) -> Moment? { Moment.checked_from_ms(try word.parse_digits(10)) }
 
 pub fn offer_fields(order: Order, offer: Offer) -> Text {
   var chain = name_of(order.from)

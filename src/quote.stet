@@ -8,7 +8,7 @@ pub type NinePlaces = Decimal(9)
 pub type Rate = NinePlaces where 0 < it <= 1_000_000_000
 
 // Returns none for a rate that's out of range, or that would have to be rounded.
-pub fn parse_rate(word: Str) -> Rate? { Rate.of(try NinePlaces.read(word)) }
+pub fn parse_rate(word: [u8]) -> Rate? { Rate.of(try NinePlaces.read(try word.utf8())) }
 
 pub data Quote {
   base: Currency,

@@ -60,12 +60,12 @@ fn Service.run(edit self, request: Request, datagram: [u8], now: Now) -> Text fa
   }
 }
 
-fn Service.describe_currency(self, arguments: [Str]) -> Text fails Refusal {
+fn Service.describe_currency(self, arguments: [[u8]]) -> Text fails Refusal {
   [name] = arguments else fail :bad_request
   "places={protocol.parse_currency(name, @currencies).places}"
 }
 
-fn Service.publish(edit self, arguments: [Str], datagram: [u8], now: Now) -> Text fails Refusal {
+fn Service.publish(edit self, arguments: [[u8]], datagram: [u8], now: Now) -> Text fails Refusal {
   if not @feed_key.has_signed(datagram) { fail :bad_signature }
   quote = protocol.parse_quote(arguments, @currencies)
   expires_at = @book.publish(quote, now) catch rejection {
@@ -78,7 +78,8 @@ fn Service.publish(edit self, arguments: [Str], datagram: [u8], now: Now) -> Tex
   "expires={expires_at.ms()}"
 }
 
-fn Service.price(self, arguments: [Str], now: Now, goal: fn(Amount) -> Goal) -> Text fails Refusal {
+fn Service.price(self, arguments: [[u8]], now: Now, goal: fn(Amount) -> Goal) -> Text
+    fails Refusal {
   order = protocol.parse_order(arguments, @currencies, goal)
   offer = pricing.best_offer(@book, order, now) catch reason {
     match reason {
