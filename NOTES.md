@@ -9,6 +9,20 @@
   goes in. Rounding never favors the customer: fees round up, and payouts round down.
 - **Is an answer a promise?** Here it's only a price to show. Nothing is reserved or saved, and a
   newer quote can change the price before the answer expires.
+- **Must rule 6 survive a restart?** Here it doesn't. A restart forgets which quotes were replaced or
+  withdrawn, so until the feed sends the pair again, anyone who has a copy of an older datagram can
+  bring its rate back, until that quote's own expiry. Refusing quotes that were made before start-up
+  would stop that, but the feed would then have to date its quotes afresh after each restart.
+- **What should happen when the clock is set back?** Here quotes still stop on time, but an answer's
+  `expires` doesn't move. If the feed's clock and the server's were both an hour fast and are put
+  right, an answer looks good for an hour after its quote has stopped, against rule 2. For that hour,
+  every new quote for those pairs is also `superseded`, unless the server is restarted. The server
+  could instead shorten `expires`, and forget quotes that are now dated in the future, but that
+  would be wrong if the clock had been right before.
+- **May clients hold up the feed?** Here they share one port and one queue, and each price looks at
+  every quote. With a quote for every pair of 180 currencies, a price took 2 to 5 ms, and about
+  1,000 requests a second held up withdrawals by 2 to 4 seconds and rising. Until one is read, the
+  old quote is used. With 18 currencies that load caused no delay. The feed could have its own port.
 
 ## Rules that must always hold
 1. I'm never shown a price that comes from an expired quote.
@@ -36,6 +50,7 @@
   with an `expires` that has passed.
 - A quote expires when either the wall clock or the time elapsed since it arrived says so. Setting
   the clock back doesn't keep it alive.
-- A restart forgets which quotes were replaced. Until the feed sends the pair again, a replayed
-  older quote is accepted, and is used only until its own expiry.
+- If the wall clock jumps ahead and then comes back, a quote is used again for whatever is left of
+  its time.
+- A 6to4 or NAT64 sender counts as private if the IPv4 address inside its address is.
 - The exit code is 0 after SIGTERM or SIGINT, 2 for a bad setting, and 1 for any other failure.

@@ -76,8 +76,9 @@ in. It converts the rest, and rounds down to a whole smallest unit.
 | `superseded` | The pair has a different quote that's at least as new |
 | `unpadded` | The reply would be longer than the request, and the sender isn't on a private network. Pad the request to 200 bytes with spaces |
 
-A datagram that's too long, or doesn't begin with a verb and an id, gets no reply. Anyone who can
-reach the port can ask for prices, and replies aren't signed, so run it on a network that you trust.
+A datagram that's too long, or doesn't begin with a verb and an id, gets no reply. Nor does one from
+a public address that's shorter than even `unpadded` would be. Anyone who can reach the port can ask
+for prices, and replies aren't signed, so run it on a network that you trust.
 
 ## What's proved, and what's tested
 
@@ -85,8 +86,9 @@ reach the port can ask for prices, and replies aren't signed, so run it on a net
 - A well-formed `SEND` or `DELIVER` is answered with the best offer, or with the right reason why
   there's none, unless that reply is too long for its sender.
 - An answer uses only the pairs' current quotes, none of which had expired on either clock. Both
-  clocks are read after the request is received. The answer expires exactly when the first of its
-  quotes does.
+  clocks are read after the request is received.
+- An answer's `expires` is still to come when it's priced, and is exactly the earliest of its quotes'.
+  That's by the wall clock, so if the clock has been set back, a quote can stop being used sooner.
 - An answer's amounts are exactly what its chain gives, by the rule above. No exchange pays more
   than its exact rate and fees would, and changing money back through the same quote never gains.
 - No chain of up to three fresh quotes, with no currency twice and no amount over 10^18, gives a
@@ -113,8 +115,8 @@ reach the port can ask for prices, and replies aren't signed, so run it on a net
   answer at run time.
 
 **Where the proofs stop.** They take a request as it was parsed, and an offer before it's written as
-text. They trust the system's clocks, and what the socket says of a datagram's size and sender. So
-these are only tested:
+text. They trust the system's clocks, and what the socket says of a datagram's size and sender. They
+say nothing about what was published before a restart (see NOTES.md). These are only tested:
 - reading requests, the list of currencies and the settings, and writing replies
 - the signature check itself, that it uses `FEED_KEY`, and that the key isn't printed or logged
 - the replies to `QUOTE`, to `CURRENCY` and to malformed requests
