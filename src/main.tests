@@ -197,6 +197,46 @@ test "a restart forgets the quotes, until the feed sends them again" {
   })
 }
 
+test "a withdrawn rate doesn't come back after a restart, and the pair can be quoted afresh" {
+  with_server(() => {
+    quote = quote_datagram("USD JPY 150 151 0 0 0", Clock.now(), 60s)
+    expect ask(quote).starts_with("OK q ")
+    withdrawal = quote_datagram("USD JPY 150 151 0 0 0", Clock.now(), 0s)
+    expect ask(withdrawal).starts_with("OK q ")
+    wait(1s)
+    kill()
+    start([])
+    expect ask(quote) == "ERR q before_start\n"
+    expect ask("SEND a 10000 USD JPY") == "ERR a no_chain\n"
+
+    expires = publish("USD JPY 149 150 0 0 0", lifetime: 60s)
+    expect ask(quote) == "ERR q before_start\n"
+    expect ask(withdrawal) == "ERR q before_start\n"
+    expect ask("SEND a 10000 USD JPY")
+      == "OK a send=10000 receive=14900 chain=USD,JPY expires={expires}\n"
+  })
+}
+
+test "a quote from before the start is first checked for its signature and its form" {
+  with_server(() => {
+    made = Clock.now() - 1h
+    message = "QUOTE q EUR USD 1.08 1.09 0 0 0 {made.ms()} {(made + 30s).ms()}"
+    expect ask(signed(message, key: "a stranger's guess at the key")) == "ERR q bad_signature\n"
+    expect ask(quote_datagram("EUR USD 1.09 1.08 0 0 0", made)) == "ERR q bad_rate\n"
+    expect ask(signed(message)) == "ERR q before_start\n"
+  })
+}
+
+test "a late quote is taken if it's dated since the start" {
+  with_server(() => {
+    wait(20s)
+    now = Clock.now()
+    expect ask(quote_datagram("EUR USD 1.08 1.09 0 0 0", now - 10s))
+      == "OK q expires={(now + 20s).ms()}\n"
+    expect ask(quote_datagram("GBP USD 1.27 1.28 0 0 0", now - 25s, 60s)) == "ERR q before_start\n"
+  })
+}
+
 test "a client can look up a currency's smallest unit" {
   with_server(() => {
     expect ask("CURRENCY a JPY") == "OK a places=0\n"
