@@ -22,7 +22,11 @@ pub data Leg {
 
 // An expired leg is kept, since it's what stops an older quote from being accepted again. There's
 // at most one for each ordered pair of the operator's currencies.
-pub type Book { pub readonly max_age: MaxAge, pub readonly legs: Map<(Code, Code), Leg> }
+pub type Book {
+  pub readonly max_age: MaxAge,
+  pub readonly started: MonotonicTime,  // when the server began to listen
+  pub readonly legs: Map<(Code, Code), Leg>,
+}
   claim every key, leg in @legs { key == (leg.from, leg.to) and leg.from != leg.to }
   claim every _, leg in @legs {
     leg.expiry.at <= leg.quoted_at + leg.lifetime and leg.lifetime <= @max_age
@@ -41,11 +45,13 @@ pub type Book { pub readonly max_age: MaxAge, pub readonly legs: Map<(Code, Code
 
 pub type Rejection = dated_in_future | superseded
 
-pub fn Book.new(max_age: MaxAge) -> Book { Book { max_age, legs: Map() } }
+pub fn Book.new(max_age: MaxAge, started: MonotonicTime) -> Book {
+  Book { max_age, started, legs: Map() }
+}
 
 // No pair has been forgotten since `earlier`, and any leg that has changed is newer.
 pub spec fn Book.follows(self, earlier: Book) -> Bool {
-  @max_age == earlier.max_age and every key, leg in earlier.legs {
+  @max_age == earlier.max_age and @started == earlier.started and every key, leg in earlier.legs {
     @legs.get(key) is some(current) and (current == leg or current.quoted_at > leg.quoted_at)
   }
 }
@@ -70,6 +76,12 @@ pub fn Book.publish(edit self, quote: Quote, now: Now) -> Moment fails Rejection
       and selling.expiry.at == result
       and buying.expiry.at == result
   }
+
+  // An earlier run may have replaced or withdrawn a quote from before the start, so none is
+  // accepted. Dates are in whole milliseconds.
+  spec time_running = now.steady - old @started
+  spec predates_start = quote.quoted_at.ms() < (now.wall - time_running).ms()
+  claim if predates_start { fails }
 
   // A quote is accepted if it's the newest, and isn't from the future.
   spec previous = (old @legs).get((quote.base.code, quote.counter.code))

@@ -1,10 +1,10 @@
-import ./samples { after, eur, noon, plain_quote, usd }
+import ./samples { after, eur, new_book, noon, plain_quote, usd }
 
 const first = plain_quote(eur, usd, 1.08, 1.10)
 const second = Quote { ..first, bid: 1.09, quoted_at: noon + 1s }
 
 fn book_with(quote: Quote, max_age: MaxAge = 60s) -> Book {
-  var book = Book(max_age)
+  var book = new_book(max_age)
   _ = book.publish(quote, after(1s))
   book
 }
@@ -35,7 +35,7 @@ test "setting the clock back doesn't revive a quote, even if it's sent again" {
 }
 
 test "on the steady clock, a quote lasts for the time that it had left when it arrived" {
-  var book = Book(60s)
+  var book = new_book()
   (arrival, end) = each((-2s, 28s), (0s, 30s), (29s, 30s))
   _ = book.publish(first, after(arrival))
   expect book.euro_price(Now { ..after(end - 1us), wall: noon }) == 10_800
@@ -43,7 +43,7 @@ test "on the steady clock, a quote lasts for the time that it had left when it a
 }
 
 test "a quote that's dated ahead lasts from when it first arrived, even if it's sent again" {
-  var book = Book(60s)
+  var book = new_book()
   expect book.publish(first, after(-2s)) == noon + 28s
   expect book.publish(first, after(each(-1s, 5s))) == noon + 28s
   expect book.publish(Quote { ..first, expires_at: noon + 28s }, after(5s)) fails :superseded
@@ -79,7 +79,7 @@ test "a quote that expires as it's made withdraws the pair" {
 }
 
 test "the feed's clock may be two seconds ahead, and no more" {
-  var book = Book(60s)
+  var book = new_book()
   expect book.publish(first, after(-2s - 1us)) fails :dated_in_future
   expect book.publish(first, after(-2s)) == noon + 28s
 }

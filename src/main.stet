@@ -10,7 +10,7 @@ import net
 import serving
 import settings
 import tasks
-import ./book { MaxAge }
+import ./book { Book, MaxAge }
 import ./currency { Currencies, Places }
 import ./expiry { Now }
 import ./feed { FeedKey }
@@ -29,6 +29,18 @@ data Options is cli.Cli {
 // Every price comes from a book that has the operator's maximum age.
 claim before pricing.best_offer(quotes, _, _) {
   any cli.read<Options>(_, _, _, _, _) returned options { quotes.max_age == options.max_age }
+}
+
+// Every quote is judged by a start that was read from the steady clock once the port was ours.
+claim before Book.publish(quotes, _, _) {
+  last Service.new(_, _, _, started) returned _ and quotes.started == started
+}
+
+claim before Service.new(_, _, _, started) {
+  last Clock.monotonic returned steady
+    and started == steady
+    and net.listen_udp returned _
+    and after net.listen_udp returned _ { Clock.monotonic called }
 }
 
 // There's one loop for the whole run, so the quotes are never forgotten by starting another.
@@ -99,10 +111,12 @@ fn main() -> u8 {
 
   _serving = serving.begin()
   socket = net.listen_udp(options.listen.host, options.listen.port)
+
+  // The start comes after the port is ours, since an earlier run may have been taking quotes until
+  // then, and before the feed is told that it can send.
+  service = Service(currencies, feed_key, options.max_age, started: Clock.monotonic())
   Console.line("listening on {options.listen}")
-  was_told_to_stop = tasks.cancel_when(
-    () => serve(socket, Service(currencies, feed_key, options.max_age)),
-    () => { _ = Signal.wait_for_term() },
-  )
+  was_told_to_stop =
+    tasks.cancel_when(() => serve(socket, service), () => { _ = Signal.wait_for_term() })
   if was_told_to_stop { 0 } else { io.report(1, "quotes: the socket failed") }
 }

@@ -292,7 +292,8 @@ fn ask_from(address: Str, datagram: Str) -> Text {
 // never fail.
 fn while_serving(clients: fn()) {
   currencies = Currencies(Map.of_pairs([("EUR", 2), ("USD", 2)]))
-  service = Service(currencies, FeedKey.of(feed_key) else panic("it's long enough"), 60s)
+  key = FeedKey.of(feed_key) else panic("it's long enough")
+  service = Service(currencies, key, 60s, started: Clock.monotonic())
   socket = net.listen_udp("127.0.0.1", 8090)
   tasks.cancel_when(clients, () => { expect serve(socket, service) })
 }

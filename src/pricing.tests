@@ -1,9 +1,9 @@
 import ./currency { Currency, name_of }
 import ./quote { Quote, Rate }
-import ./samples { after, eur, gbp, jpy, kwd, noon, plain_quote, usd }
+import ./samples { after, eur, gbp, jpy, kwd, new_book, noon, plain_quote, usd }
 
 fn book_of(quotes: [Quote]) -> Book {
-  var book = Book(60s)
+  var book = new_book()
   for quote in quotes { _ = book.publish(quote, after(0s)) }
   book
 }

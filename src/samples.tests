@@ -1,4 +1,5 @@
 // Currencies and quotes that several modules' tests share.
+import ./book { Book, MaxAge }
 import ./currency { Currency }
 import ./expiry { Now }
 import ./quote { Quote, Rate }
@@ -15,6 +16,9 @@ pub const noon = Moment.from_seconds(1_800_014_400)
 pub fn after(elapsed: Duration) -> Now {
   Now { wall: noon + elapsed, steady: Clock.monotonic() + elapsed }
 }
+
+// An empty book, whose server started an hour before noon.
+pub fn new_book(max_age: MaxAge = 60s) -> Book { Book(max_age, started: after(-1h).steady) }
 
 // A quote with no fees, which is made at noon and lasts for 30 seconds.
 pub fn plain_quote(base: Currency, counter: Currency, bid: Rate, ask: Rate) -> Quote {

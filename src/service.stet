@@ -14,10 +14,13 @@ pub fn Service.new(
   take currencies: Currencies,
   take feed_key: FeedKey,
   max_age: MaxAge,
+  started: MonotonicTime,
 ) -> Service {
-  claim result.book.max_age == max_age and result.book.legs.is_empty()
+  claim result.book.max_age == max_age
+    and result.book.started == started
+    and result.book.legs.is_empty()
 
-  Service { currencies, feed_key, book: Book(max_age) }
+  Service { currencies, feed_key, book: Book(max_age, started) }
 }
 
 // Returns none if the datagram isn't a request, or if not even a refusal fits in `max_size`.

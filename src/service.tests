@@ -180,7 +180,8 @@ fn Model.reply(self, verb: Str, amount: Int, from: Money, to: Money) -> Text {
 fn new_service() -> Service {
   currencies =
     Currencies(Map.of(Money.all, money => (Text(money.code), currency.Places(money.places))))
-  Service(currencies, FeedKey.of(key) else panic("it's long enough"), max_age_ms * 1ms)
+  feed_key = FeedKey.of(key) else panic("it's long enough")
+  Service(currencies, feed_key, max_age_ms * 1ms, started: Clock.monotonic())
 }
 
 fn Service.ask(edit self, datagram: [u8], wall_ms: Int, elapsed_ms: Int = 0) -> Text {
