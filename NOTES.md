@@ -9,10 +9,6 @@
   goes in. Rounding never favors the customer: fees round up, and payouts round down.
 - **Is an answer a promise?** Here it's only a price to show. Nothing is reserved or saved, and a
   newer quote can change the price before the answer expires.
-- **Must rule 6 survive a restart?** Here it doesn't. A restart forgets which quotes were replaced or
-  withdrawn, so until the feed sends the pair again, anyone who has a copy of an older datagram can
-  bring its rate back, until that quote's own expiry. Refusing quotes that were made before start-up
-  would stop that, but the feed would then have to date its quotes afresh after each restart.
 - **What should happen when the clock is set back?** Here quotes still stop on time, but an answer's
   `expires` doesn't move. If the feed's clock and the server's were both an hour fast and are put
   right, an answer looks good for an hour after its quote has stopped, against rule 2. For that hour,
@@ -32,8 +28,10 @@
 4. Every amount is an exact whole number of its currency's smallest unit, and rounding never creates
    money.
 5. No other short chain of fresh quotes would have given me a better price.
-6. Only the feed can set a rate, and a late or repeated datagram never brings an older rate back.
+6. Only the feed can set a rate. While the server runs, a late or repeated datagram never brings an
+   older rate back.
 7. A quote is never used for longer than it was meant to last, so a withdrawal never gives a price.
+8. A quote dated before the server started is never accepted.
 
 ## Other rules
 - For `DELIVER`, if several chains cost the same, the one that delivers most wins. After price, a
@@ -45,6 +43,9 @@
   fees and lifetime (up to the maximum age), and otherwise `superseded`. Neither changes anything.
   Turned the other way round, it only counts as the same if both quotes' rates are
   10^(counter's places − base's places), such as 1 for EUR/USD.
+- `before_start` comes after the refusals for a bad signature or a malformed quote, and before
+  `superseded`. Setting the clock ahead moves the start too, so even a repeat of the pair's current
+  quote can get it.
 - A quote's expiry is rounded down to a whole millisecond.
 - A newer quote replaces an older one even if it has expired by the time it arrives. It gets `OK`,
   with an `expires` that has passed.

@@ -19,7 +19,7 @@ Once it says that it's listening, publish two quotes and ask for a price, in the
 
     ask() { (exec 3<> /dev/udp/127.0.0.1/9000; printf %s "$*" >&3; timeout 1 head -n 1 <&3); }
     quote() {
-      now=$(date +%s000)
+      now=$(($(date +%s%N) / 1000000))
       message="QUOTE q $* $now $((now + 60000))"
       ask "$message $(printf %s "$message" | openssl sha256 -hmac "$FEED_KEY" -r | cut -c 1-64)"
     }
@@ -52,8 +52,17 @@ places. Customers sell `BASE` at the bid, and buy it at the ask. `SIGNATURE` is 
 hex, of all that comes before the space in front of it. A quote replaces the pair's older one, and
 expires at `EXPIRES_AT` or at the maximum age, whichever is first. If `QUOTED_AT` is ahead of the
 server's clock, the quote expires that much sooner, so that it's never used for longer than it was
-meant to last. To withdraw a pair, send a quote whose two times are equal. Quotes are kept in memory,
-so the feed has to send them again after a restart.
+meant to last. To withdraw a pair, send a quote whose two times are equal.
+
+**Restarts.** Quotes are kept in memory, so after a restart the feed has to send them again, dated
+afresh. A quote or a withdrawal that's dated before the server started is refused, so that a copy of
+an old datagram can't bring its rate back. The start is the clock's present time, less the time that
+the server has been running, rounded down to a millisecond.
+
+A date can't show which side of a restart a quote was made on if the clocks disagree. If the feed's
+clock is ahead and the restart is quick, or the server's clock has been set back since, an old quote
+can still be accepted, until the feed sends that pair a later-dated one. If the feed's clock is
+behind, its new quotes are refused for that long after a start.
 
 **Each exchange** takes `FEE_BPS` hundredths of a percent from the money that goes in, rounded up.
 It also takes a fixed fee, which is `BASE_FEE` or `COUNTER_FEE` according to the currency that goes
@@ -72,6 +81,7 @@ in. It converts the rest, and rounds down to a whole smallest unit.
 | `bad_rate` | A rate isn't above 0 and at most 10^9, has too many places, or the bid is above the ask |
 | `bad_fee` | `FEE_BPS` isn't from 0 to 9999, or a fixed fee isn't from 0 to 10^18 |
 | `bad_time` | A time is malformed, or the quote expires before it was made |
+| `before_start` | `QUOTED_AT` is before the server started |
 | `dated_in_future` | `QUOTED_AT` is over two seconds ahead of the server's clock |
 | `superseded` | The pair has a different quote that's at least as new |
 | `unpadded` | The reply would be longer than the request, and the sender isn't on a private network. Pad the request to 200 bytes with spaces |
@@ -99,8 +109,10 @@ for prices, and replies aren't signed, so run it on a network that you trust.
 **Proved about quotes,** from start-up until the server stops:
 - A quote is never forgotten. It's only ever replaced by a newer one for the same pair, and only by
   a datagram that passes the signature check.
-- A well-formed, signed quote takes effect if it's the pair's newest and isn't dated over two seconds
-  ahead.
+- A quote that's dated before the start is never accepted, and changes nothing. The start is taken
+  after the server has its port, and never moves on the steady clock.
+- A well-formed, signed quote takes effect if it's the pair's newest, and isn't dated before the
+  start or over two seconds ahead.
 - A quote expires just when the protocol says. By the steady clock it gets exactly the time that it
   had left when it arrived. Neither sending it again nor setting the wall clock back adds to that.
 - However any clock is set, a quote is never used for longer than `--max-age`, or than the time from
@@ -116,13 +128,14 @@ for prices, and replies aren't signed, so run it on a network that you trust.
 
 **Where the proofs stop.** They take a request as it was parsed, and an offer before it's written as
 text. They trust the system's clocks, and what the socket says of a datagram's size and sender. They
-say nothing about what was published before a restart (see NOTES.md). These are only tested:
+know a quote's age only by its date. These are only tested:
 - reading requests, the list of currencies and the settings, and writing replies
 - the signature check itself, that it uses `FEED_KEY`, and that the key isn't printed or logged
 - the replies to `QUOTE`, to `CURRENCY` and to malformed requests
 - how ties are broken
 - that the loop answers each request it receives, that a private sender needs no padding, and that
   200 bytes are enough for a public one
+- that the start is no later than when the server says that it's listening
 - starting, stopping, and what happens when the socket fails
 
 Replies to `QUOTE`, `SEND` and `DELIVER` are also compared with a slow model, over the whole range of

@@ -43,7 +43,7 @@ pub type Book {
 
   claim every method { @follows(old self) }
 
-pub type Rejection = dated_in_future | superseded
+pub type Rejection = before_start | dated_in_future | superseded
 
 pub fn Book.new(max_age: MaxAge, started: MonotonicTime) -> Book {
   Book { max_age, started, legs: Map() }
@@ -81,12 +81,16 @@ pub fn Book.publish(edit self, quote: Quote, now: Now) -> Moment fails Rejection
   // accepted. Dates are in whole milliseconds.
   spec time_running = now.steady - old @started
   spec predates_start = quote.quoted_at.ms() < (now.wall - time_running).ms()
-  claim if predates_start { fails }
+  claim (fails :before_start) == predates_start
 
-  // A quote is accepted if it's the newest, and isn't from the future.
+  // A quote is accepted if it's the newest, and is from neither before the start nor the future.
   spec previous = (old @legs).get((quote.base.code, quote.counter.code))
   spec is_newest = previous is none or (previous is some(leg) and leg.quoted_at < quote.quoted_at)
-  claim if quote.quoted_at > now.wall + 2s { fails } else if is_newest { succeeds }
+  claim if quote.quoted_at > now.wall + 2s {
+    fails
+  } else if is_newest and not predates_start {
+    succeeds
+  }
 
   // A new quote expires at the feed's time or at the maximum age, less however far ahead it's
   // dated.
@@ -115,6 +119,7 @@ pub fn Book.publish(edit self, quote: Quote, now: Now) -> Moment fails Rejection
       or @legs.get((from, to)) == (old @legs).get((from, to))
   }
 
+  if quote.quoted_at < @start(now) { fail :before_start }
   if quote.quoted_at > now.wall + max_clock_skew { fail :dated_in_future }
   base = quote.base.code
   counter = quote.counter.code
@@ -141,6 +146,10 @@ pub fn Book.publish(edit self, quote: Quote, now: Now) -> Moment fails Rejection
   @legs[(counter, base)] = Leg { ..selling, from: counter, to: base, exchange: quote.buying_base() }
   expiry.at
 }
+
+// The millisecond in which the server started, by the wall clock as it's set now. A date that was
+// read at start-up would shut out every new quote once the clock was set back.
+fn Book.start(self, now: Now) -> Moment { (now.wall - (now.steady - @started)).round_down(1ms) }
 
 // Whether the pair's two legs have exactly this quote's terms.
 fn Book.holds(self, quote: Quote, lifetime: Duration) -> Bool {

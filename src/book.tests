@@ -78,6 +78,15 @@ test "a quote that expires as it's made withdraws the pair" {
   expect book.euro_price(after(2s)) is none
 }
 
+test "a quote may be dated in the millisecond of the start, and no earlier, however the clock is set" {
+  var book = Book(60s, started: after(each(0s, 999us)).steady)
+  step = each(0s, -1h, 1h)
+  now = Now { ..after(5s), wall: noon + 5s + step }
+  quote = Quote { ..first, quoted_at: noon + step, expires_at: noon + step + 30s }
+  expect book.publish(Quote { ..quote, quoted_at: quote.quoted_at - 1ms }, now) fails :before_start
+  expect book.publish(quote, now) == quote.expires_at
+}
+
 test "the feed's clock may be two seconds ahead, and no more" {
   var book = new_book()
   expect book.publish(first, after(-2s - 1us)) fails :dated_in_future

@@ -328,6 +328,7 @@ test "the server carries on after a reply that can't be sent, or a passing error
 
 test "the feed is told when its quote expires, or why it wasn't taken" {
   with_server(() => {
+    wait(1s)
     now = Clock.now()
     terms = "EUR USD 1.08 1.10 0 0 0"
     expect ask(quote_datagram(terms, now, 1h)) == "OK q expires={(now + 60s).ms()}\n"
@@ -351,7 +352,8 @@ test "a quote needs the feed's signature" {
 test "a key is the bytes that the operator gave, even if they aren't text" {
   key = List.filled_by(16, i => u8(0xf0 + i))
   with_server(flags: ["FEED_KEY={system.decode_file_name(key)}"], () => {
-    expect ask(signed("QUOTE q EUR USD 1 1 0 0 0 5 5", key)) == "OK q expires=5\n"
+    now = Clock.now().ms()
+    expect ask(signed("QUOTE q EUR USD 1 1 0 0 0 {now} {now}", key)) == "OK q expires={now}\n"
   })
 }
 

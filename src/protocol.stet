@@ -30,6 +30,7 @@ pub type Refusal =
   | bad_rate
   | bad_fee
   | bad_time
+  | before_start
   | dated_in_future
   | superseded
   | bad_amount

@@ -73,6 +73,7 @@ fn Service.publish(edit self, arguments: [[u8]], datagram: [u8], now: Now) -> Te
   quote = protocol.parse_quote(arguments, @currencies)
   expires_at = @book.publish(quote, now) catch rejection {
     match rejection {
+      :before_start => fail :before_start
       :dated_in_future => fail :dated_in_future
       :superseded => fail :superseded
     }

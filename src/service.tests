@@ -69,7 +69,12 @@ fn Terms.is_reversible(self) -> Bool {
 
 // Where the server keeps a deadline, the model counts down the time that's left.
 data Accepted { quote: Published, expires_ms: Int, left_ms: Int }
-data Model { accepted: List<Accepted> = [], wall_ms: Int = 1_800_000_000_000, elapsed_ms: Int = 0 }
+
+data Model {
+  accepted: List<Accepted> = [],
+  wall_ms: Int = 1_800_000_000_000,
+  elapsed_ms: Int,  // since the server started
+}
 
 fn Model.wait(edit self, ms: Int) {
   @wall_ms += ms
@@ -86,6 +91,7 @@ fn Model.latest(self, a: Money, b: Money) -> Accepted? {
 // Returns the reply to the feed.
 fn Model.publish(edit self, quote: Published) -> Text {
   if quote.terms.base == quote.terms.counter { return "ERR q same_currency\n" }
+  if quote.quoted_ms < @wall_ms - @elapsed_ms { return "ERR q before_start\n" }
   if quote.quoted_ms > @wall_ms + 2_000 { return "ERR q dated_in_future\n" }
   held = @latest(quote.terms.base, quote.terms.counter)
   if held is some(rival) and rival.quote.quoted_ms >= quote.quoted_ms {
@@ -205,8 +211,10 @@ fn Published.datagram(self) -> Text {
 }
 
 // Takes the steps, asks for a price between every two currencies, and returns all the replies.
-fn compare_with_model(steps: [Step], amount: Amount) -> List<Text> {
-  var service = new_service(), model = Model {}, sent = List<Published>(), replies = List<Text>()
+// The server has been running for `elapsed_ms` before the first step.
+fn compare_with_model(steps: [Step], amount: Amount, elapsed_ms: Int = 60_000) -> List<Text> {
+  var service = new_service(), model = Model { elapsed_ms }
+  var sent = List<Published>(), replies = List<Text>()
   for step in steps {
     quote = match step {
       :publish(terms) => Published { terms, quoted_ms: model.wall_ms - terms.age_ms }
@@ -242,8 +250,8 @@ fn compare_with_model(steps: [Step], amount: Amount) -> List<Text> {
   replies
 }
 
-test "every reply agrees with the model" (steps: List<Step>, amount: Amount) {
-  _ = compare_with_model(steps, amount)
+test "every reply agrees with the model" (steps: List<Step>, amount: Amount, elapsed_ms: u16) {
+  _ = compare_with_model(steps, amount, elapsed_ms)
 }
 
 // Rates near 1, and small fees.
@@ -326,11 +334,14 @@ fn coarse_step(edit rng: random.Rng) -> Step {
 test "replies agree with the model when quotes clash, chains tie and the clock is set" {
   var rng = random.new(3), replies = List<Text>()
   for _ in 0..300 {
-    replies.append(compare_with_model(List.filled_by(40, _ => coarse_step(edit rng)), 100))
+    steps = List.filled_by(40, _ => coarse_step(edit rng))
+    replies.append(compare_with_model(steps, 100))
+    replies.append(compare_with_model(steps, 100, elapsed_ms: 0))
   }
 
+  expect replies.count(reply => reply == "ERR q before_start\n") > 500
   for start in ["OK q", "ERR q superseded", "ERR q dated_in_future", "OK a", "ERR a no_chain"] {
-    expect replies.count(reply => reply.starts_with(start)) > 500
+    expect replies.count(reply => reply.starts_with(start)) > 1_000
   }
 }
 
