@@ -142,6 +142,42 @@ test "a quote expires on time when the clock is set back, and at once when it ju
   })
 }
 
+test "a quote isn't used while the clock is set back, and is again once it's put forward" {
+  with_server(() => {
+    direct = publish("EUR USD 1.08 1.09 0 0 0")
+    move_clock(-1h)
+    expect ask("SEND a 10000 EUR USD") == "ERR a no_chain\n"
+    expect ask("DELIVER a 10800 EUR USD") == "ERR a no_chain\n"
+    expect ask(quote_datagram("EUR USD 1.07 1.08 0 0 0", Clock.now())) == "ERR q superseded\n"
+
+    chained = publish("EUR GBP 0.85 0.86 0 0 0")
+    _ = publish("GBP USD 1.27 1.28 0 0 0")
+    expect ask("SEND a 10000 EUR USD")
+      == "OK a send=10000 receive=10795 chain=EUR,GBP,USD expires={chained}\n"
+
+    move_clock(1h)
+    expect ask("SEND a 10000 EUR USD")
+      == "OK a send=10000 receive=10800 chain=EUR,USD expires={direct}\n"
+  })
+}
+
+test "small steps back add up, and sending the quote again doesn't undo them" {
+  with_server(() => {
+    expires = (Clock.now() + 30s).ms()
+    quote = quote_datagram("EUR USD 1.08 1.09 0 0 0", Clock.now())
+    expect ask(quote) == "OK q expires={expires}\n"
+    wait(10s)
+    move_clock(-1500ms)
+    expect ask("SEND a 10000 EUR USD")
+      == "OK a send=10000 receive=10800 chain=EUR,USD expires={expires}\n"
+
+    move_clock(-1500ms)
+    expect ask("SEND a 10000 EUR USD") == "ERR a no_chain\n"
+    expect ask(quote) == "OK q expires={expires}\n"
+    expect ask("SEND a 10000 EUR USD") == "ERR a no_chain\n"
+  })
+}
+
 test "a malformed request for a price is refused with a reason" {
   with_server(() => {
     _ = publish("EUR USD 1 1 0 5 0")
