@@ -64,6 +64,14 @@ pub fn best_offer(book: Book, order: Order, now: Now) -> Offer fails NoOffer {
   // It's still in the future as the client sees it, in whole milliseconds.
   claim if succeeds { now.wall.ms() < result.expires_at.ms() }
 
+  // However the wall clock is set, the client is promised at most two seconds more than any of the
+  // quotes really has left.
+  claim if succeeds {
+    every leg in result.legs {
+      result.expires_at - now.wall <= (leg.expiry.deadline - now.steady) + 2s
+    }
+  }
+
   claim every legs: List<Leg> {
     if is_chain(legs, book, order.from, order.to, now) {
       if succeeds {
