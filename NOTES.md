@@ -9,12 +9,6 @@
   goes in. Rounding never favors the customer: fees round up, and payouts round down.
 - **Is an answer a promise?** Here it's only a price to show. Nothing is reserved or saved, and a
   newer quote can change the price before the answer expires.
-- **What should happen when the clock is set back?** Here quotes still stop on time, but an answer's
-  `expires` doesn't move. If the feed's clock and the server's were both an hour fast and are put
-  right, an answer looks good for an hour after its quote has stopped, against rule 2. For that hour,
-  every new quote for those pairs is also `superseded`, unless the server is restarted. The server
-  could instead shorten `expires`, and forget quotes that are now dated in the future, but that
-  would be wrong if the clock had been right before.
 - **May clients hold up the feed?** Here they share one port and one queue, and each price looks at
   every quote. With a quote for every pair of 180 currencies, a price took 2 to 5 ms, and about
   1,000 requests a second held up withdrawals by 2 to 4 seconds and rising. Until one is read, the
@@ -22,7 +16,9 @@
 
 ## Rules that must always hold
 1. I'm never shown a price that comes from an expired quote.
-2. An answer expires exactly when the first of its quotes does.
+2. An answer's `expires` is exactly the earliest of its quotes'. However the clock is set, when I'm
+   given an answer, its `expires` promises at most two seconds more than its first quote to expire
+   really has left.
 3. If I send what a reverse calculation told me to, at least the amount I asked for arrives, and no
    smaller payment would have done.
 4. Every amount is an exact whole number of its currency's smallest unit, and rounding never creates

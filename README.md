@@ -64,6 +64,15 @@ clock is ahead and the restart is quick, or the server's clock has been set back
 can still be accepted, until the feed sends that pair a later-dated one. If the feed's clock is
 behind, its new quotes are refused for that long after a start.
 
+**Setting the clock back.** A quote isn't used while the server's clock is more than two seconds
+behind where it would be if nobody had set it since that quote arrived. Prices come from the
+remaining quotes, and sending it again doesn't bring it back. If the clock is put forward again, it's
+used for whatever is left of its time. A step back of up to two seconds can leave `expires` late by
+that much.
+
+An unused quote still makes earlier-dated ones for its pair `superseded`, so the pair can't be quoted
+or withdrawn until the clock catches up. **Restart the server after setting the clock back by much.**
+
 **Each exchange** takes `FEE_BPS` hundredths of a percent from the money that goes in, rounded up.
 It also takes a fixed fee, which is `BASE_FEE` or `COUNTER_FEE` according to the currency that goes
 in. It converts the rest, and rounds down to a whole smallest unit.
@@ -98,7 +107,10 @@ for prices, and replies aren't signed, so run it on a network that you trust.
 - An answer uses only the pairs' current quotes, none of which had expired on either clock. Both
   clocks are read after the request is received.
 - An answer's `expires` is still to come when it's priced, and is exactly the earliest of its quotes'.
-  That's by the wall clock, so if the clock has been set back, a quote can stop being used sooner.
+  However the clock is set, it promises at most two seconds more than any of them really has left.
+- A quote is fresh until it expires, except while the clock is more than two seconds behind where it
+  would be if nobody had set it since the quote arrived. That's for any quote that expires within
+  about 18,000 years, which is the steady clock's range.
 - An answer's amounts are exactly what its chain gives, by the rule above. No exchange pays more
   than its exact rate and fees would, and changing money back through the same quote never gains.
 - No chain of up to three fresh quotes, with no currency twice and no amount over 10^18, gives a

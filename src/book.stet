@@ -58,7 +58,7 @@ pub spec fn Book.follows(self, earlier: Book) -> Bool {
 
 pub fn Book.fresh_leg(self, from: Code, to: Code, now: Now) -> read Leg? {
   leg = try @legs.get((from, to))
-  if leg.expiry.has_passed(now) { none } else { leg }
+  if leg.expiry.is_fresh(now) { leg } else { none }
 }
 
 // Makes this the pair's quote, whichever way round the last one was, and returns when it expires.

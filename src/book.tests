@@ -9,6 +9,8 @@ fn book_with(quote: Quote, max_age: MaxAge = 60s) -> Book {
   book
 }
 
+fn set_back(now: Now, step: Duration) -> Now { Now { ..now, wall: now.wall - step } }
+
 // What 100 euros fetch, in cents.
 fn Book.euro_price(self, now: Now) -> Int? {
   (try @fresh_leg(eur.code, usd.code, now)).exchange.convert(10_000)
@@ -28,18 +30,25 @@ test "a quote expires at the maximum age, whatever the feed says" {
 
 test "setting the clock back doesn't revive a quote, even if it's sent again" {
   var book = book_with(first)
-  set_back = Now { ..after(30s), wall: noon }
-  expect book.euro_price(set_back) is none
-  _ = book.publish(first, set_back)
-  expect book.euro_price(set_back) is none
+  now = set_back(after(30s), each(1s, 30s))
+  expect book.euro_price(now) is none
+  _ = book.publish(first, now)
+  expect book.euro_price(now) is none
 }
 
 test "on the steady clock, a quote lasts for the time that it had left when it arrived" {
   var book = new_book()
   (arrival, end) = each((-2s, 28s), (0s, 30s), (29s, 30s))
   _ = book.publish(first, after(arrival))
-  expect book.euro_price(Now { ..after(end - 1us), wall: noon }) == 10_800
-  expect book.euro_price(Now { ..after(end), wall: noon }) is none
+  expect book.euro_price(set_back(after(end - 1us), 2s)) == 10_800
+  expect book.euro_price(set_back(after(end), each(2s, end))) is none
+}
+
+test "a quote is used while the clock is two seconds behind, and no more" {
+  book = book_with(first)
+  now = after(each(1s, 20s))
+  expect book.euro_price(set_back(now, 2s)) == 10_800
+  expect book.euro_price(set_back(now, 2s + 1us)) is none
 }
 
 test "a quote that's dated ahead lasts from when it first arrived, even if it's sent again" {
@@ -81,8 +90,8 @@ test "a quote that expires as it's made withdraws the pair" {
 test "a quote may be dated in the millisecond of the start, and no earlier, however the clock is set" {
   var book = Book(60s, started: after(each(0s, 999us)).steady)
   step = each(0s, -1h, 1h)
-  now = Now { ..after(5s), wall: noon + 5s + step }
-  quote = Quote { ..first, quoted_at: noon + step, expires_at: noon + step + 30s }
+  now = set_back(after(5s), step)
+  quote = Quote { ..first, quoted_at: noon - step, expires_at: noon - step + 30s }
   expect book.publish(Quote { ..quote, quoted_at: quote.quoted_at - 1ms }, now) fails :before_start
   expect book.publish(quote, now) == quote.expires_at
 }

@@ -1,4 +1,7 @@
-// When a quote stops being usable.
+// When a quote can be used.
+
+// How far the wall clock may be set back before the quotes that came earlier are left unused.
+const max_step_back = 2s
 
 // The time on both clocks.
 pub data Now { wall: Moment, steady: MonotonicTime }
@@ -25,4 +28,20 @@ pub fn Expiry.new(at: Moment, now: Now) -> Expiry {
   Expiry { at, deadline: now.steady + (at - now.wall) }
 }
 
-pub fn Expiry.has_passed(self, now: Now) -> Bool { now.wall >= @at or now.steady >= @deadline }
+// Both clocks gave the same time left when the quote arrived. So if the wall clock now gives more,
+// it has been set back by the difference, and `at` would promise that much too long.
+pub fn Expiry.is_fresh(self, now: Now) -> Bool {
+  // A quote is used until it expires on either clock, except while the wall clock is more than two
+  // seconds behind where it would be if nobody had set it since the quote arrived.
+  claim every arrival: Now {
+    if @is_set_for(@at, arrival) and @deadline < MonotonicTime.distant_future() {
+      elapsed = now.steady - arrival.steady
+      behind = elapsed - (now.wall - arrival.wall)
+      result == (now.wall < @at and elapsed < @at - arrival.wall and behind <= 2s)
+    }
+  }
+
+  promised = @at - now.wall
+  left = @deadline - now.steady
+  promised > 0s and left > 0s and promised - left <= max_step_back
+}

@@ -15,7 +15,8 @@ pub data Offer { sent: Amount, received: Amount, legs: List<Leg>, expires_at: Mo
 // With `unconvertible_amount` there are chains, but none of them can carry the amount.
 pub type NoOffer = no_chain | unconvertible_amount
 
-// One to three of the book's unexpired legs, which join the two currencies and visit none twice.
+// One to three of the book's fresh legs, which join the two currencies and visit none twice. A
+// fresh leg has time left on both clocks, and at most two seconds more on the wall clock.
 pub spec fn is_chain(legs: [Leg], book: Book, from: Code, to: Code, now: Now) -> Bool {
   1 <= legs.size <= 3
     and legs[0].from == from
@@ -27,6 +28,9 @@ pub spec fn is_chain(legs: [Leg], book: Book, from: Code, to: Code, now: Now) ->
     and (every leg in legs { book.legs.get((leg.from, leg.to)) == leg })
     and (every leg in legs {
       now.wall < leg.expiry.at and now.steady < leg.expiry.deadline
+    })
+    and (every leg in legs {
+      leg.expiry.at - now.wall <= (leg.expiry.deadline - now.steady) + 2s
     })
 }
 
@@ -127,7 +131,7 @@ fn chain_around(leg: Leg, book: Book, order: Order, now: Now) -> List<Leg>? {
     if is_chain(legs, book, order.from, order.to, now) and pivot(legs) == leg { result == legs }
   }
 
-  if leg.expiry.has_passed(now) or leg.to == order.from or leg.from == order.to { return none }
+  if not leg.expiry.is_fresh(now) or leg.to == order.from or leg.from == order.to { return none }
   if leg.from == order.from and leg.to == order.to { return [leg] }
   last = try book.fresh_leg(leg.to, order.to, now)
   if leg.from == order.from { return [leg, last] }

@@ -67,8 +67,9 @@ fn Terms.is_reversible(self) -> Bool {
   @bid() == @ask() and @bid() == 10.pow(9 + @counter.places - @base.places)
 }
 
-// Where the server keeps a deadline, the model counts down the time that's left.
-data Accepted { quote: Published, expires_ms: Int, left_ms: Int }
+// Where the server keeps a deadline, the model counts down the time that's left. It also adds up
+// how far the clock has been set back since each quote arrived.
+data Accepted { quote: Published, expires_ms: Int, left_ms: Int, behind_ms: Int = 0 }
 
 data Model {
   accepted: List<Accepted> = [],
@@ -80,6 +81,11 @@ fn Model.wait(edit self, ms: Int) {
   @wall_ms += ms
   @elapsed_ms += ms
   for edit held in @accepted { held.left_ms -= ms }
+}
+
+fn Model.set_clock(edit self, ms: Int) {
+  @wall_ms += ms
+  for edit held in @accepted { held.behind_ms -= ms }
 }
 
 fn Model.latest(self, a: Money, b: Money) -> Accepted? {
@@ -104,12 +110,12 @@ fn Model.publish(edit self, quote: Published) -> Text {
   "OK q expires={expires_ms}\n"
 }
 
-// Returns none if a quote on the route is missing or has expired.
+// Returns none if a quote on the route is missing, has expired or is out of use.
 fn Model.expiry(self, route: [Money]) -> Int? {
   var earliest = Int.max_value()
   for i in 1..route.size {
     held = try @latest(route[i - 1], route[i])
-    if held.left_ms <= 0 or held.expires_ms <= @wall_ms { return none }
+    if held.left_ms <= 0 or held.expires_ms <= @wall_ms or held.behind_ms > 2_000 { return none }
     earliest = min(earliest, held.expires_ms)
   }
 
@@ -225,7 +231,7 @@ fn compare_with_model(steps: [Step], amount: Amount, elapsed_ms: Int = 60_000) -
         continue
       }
       :set_clock(ms) => {
-        model.wall_ms += ms
+        model.set_clock(ms)
         continue
       }
     }
