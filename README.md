@@ -152,4 +152,4 @@ know a quote's age only by its date. These are only tested:
 
 Replies to `QUOTE`, `SEND` and `DELIVER` are also compared with a slow model, over the whole range of
 rates, fees and amounts, with repeated quotes, and with the wall clock set back and ahead. The built
-server is run with a quote for every pair of 180 currencies.
+server is run with a quote for every pair of 180 currencies, and then restarted.

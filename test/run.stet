@@ -1,6 +1,6 @@
 // Tries the built server on real sockets, with about as many currencies as the world has and a
-// quote for every pair of them. The runner gives the program's path in PROGRAM and a free port in
-// PORT.
+// quote for every pair of them, and then restarts it. The runner gives the program's path in
+// PROGRAM and a free port in PORT.
 import codec
 import exec
 import io
@@ -34,26 +34,28 @@ fn check(socket: net.Socket, request: Str, expected: Str) {
   if reply != expected { panic("{request} got {reply}") }
 }
 
+fn quote_datagram(terms: Str, quoted_at: Moment) -> Text {
+  message = "QUOTE q {terms} 0 0 0 {quoted_at.ms()} {(quoted_at + 1h).ms()}"
+  "{message} {codec.hex(sha256.hmac(feed_key, message).to_send())}"
+}
+
 // Every exchange loses half, apart from those between neighbors in the list. Returns the expiry.
-fn publish_every_pair(feed: net.Socket) -> Int {
-  now = Clock.now()
+fn publish_every_pair(feed: net.Socket, now: Moment) -> Int {
   expires = (now + 1h).ms()
   for base in 0..currency_count {
     for counter in base + 1..currency_count {
       rates = if counter == base + 1 { "1 1" } else { "0.5 2" }
-      message = "QUOTE q {code(base)} {code(counter)} {rates} 0 0 0 {now.ms()} {expires}"
-      signature = codec.hex(sha256.hmac(feed_key, message).to_send())
-      check(feed, "{message} {signature}", "OK q expires={expires}\n")
+      quote = quote_datagram("{code(base)} {code(counter)} {rates}", now)
+      check(feed, quote, "OK q expires={expires}\n")
     }
   }
 
   expires
 }
 
-fn main() {
+// Returns once the server says that it's listening.
+fn start_server(port: net.Port) -> exec.Child {
   program = Env.get("PROGRAM") else panic("PROGRAM isn't set")
-  port = settings.port("PORT") else panic("PORT isn't set")
-  io.save("list.json", "\{{List.filled_by(currency_count, i => "\"{code(i)}\": 2").join(",")}}")
   command = exec.any_program(program, [
     "--listen",
     "127.0.0.1:{port}",
@@ -70,8 +72,15 @@ fn main() {
 
   :started(server) = exec.start(command, start) else panic("the server didn't start")
   if Exec.stream(server, :output)?.next() is none { panic("the server didn't start") }
+  server
+}
 
-  expires = publish_every_pair(connect(port))
+fn main() {
+  port = settings.port("PORT") else panic("PORT isn't set")
+  io.save("list.json", "\{{List.filled_by(currency_count, i => "\"{code(i)}\": 2").join(",")}}")
+  server = start_server(port)
+  quoted_at = Clock.now()
+  expires = publish_every_pair(connect(port), quoted_at)
 
   // Several clients at once ask for the largest amounts, with the longest ids and datagrams.
   began = Clock.monotonic()
@@ -105,4 +114,12 @@ fn main() {
   if stopped is not :exited(0) and Process.system() is not :windows {
     panic("the server didn't stop cleanly")
   }
+
+  // After a restart an old datagram is refused, and a quote that's dated at once is taken.
+  _restarted = start_server(port)
+  now = Clock.now()
+  feed = connect(port)
+  check(feed, quote_datagram("AAA AAB 1 1", quoted_at), "ERR q before_start\n")
+  check(feed, "SEND a 100 AAA AAB", "ERR a no_chain\n")
+  check(feed, quote_datagram("AAA AAB 1 1", now), "OK q expires={(now + 1h).ms()}\n")
 }
