@@ -1,18 +1,7 @@
 # Notes
 
 ## Open questions
-- **Who supplies the rates?** The spec doesn't say. Here one feed sends them over UDP, and signs each
-  with a shared key. There is one quote for each pair of currencies, so rival dealers' quotes for
-  the same pair aren't compared.
-- **How short is a short chain?** Here it has at most three exchanges, and visits no currency twice.
-- **What is a fee?** Here each quote has a percentage and a fixed fee, both taken from the money that
-  goes in. Rounding never favors the customer: fees round up, and payouts round down.
-- **Is an answer a promise?** Here it's only a price to show. Nothing is reserved or saved, and a
-  newer quote can change the price before the answer expires.
-- **May clients hold up the feed?** Here they share one port and one queue, and each price looks at
-  every quote. With a quote for every pair of 180 currencies, a price took 2 to 5 ms, and about
-  1,000 requests a second held up withdrawals by 2 to 4 seconds and rising. Until one is read, the
-  old quote is used. With 18 currencies that load caused no delay. The feed could have its own port.
+None.
 
 ## Rules that must always hold
 1. I'm never shown a price that comes from an expired quote.
@@ -30,6 +19,13 @@
 8. A quote dated before the server started is never accepted.
 
 ## Other rules
+- There's one signed feed, with one quote for each pair, so rival dealers' quotes aren't compared.
+- A chain has three exchanges at most, and visits no currency twice.
+- Each quote has a percentage and a fixed fee, both taken from the money that goes in. Rounding never
+  favors the customer: fees round up, and payouts round down.
+- An answer to `SEND` or `DELIVER` is a price to show, and reserves nothing. A newer quote can change
+  the price before the answer expires.
+- The feed and the clients share one port.
 - For `DELIVER`, if several chains cost the same, the one that delivers most wins. After price, a
   tie goes to the chain that expires latest, then to the one with fewest exchanges, and then to the
   one whose currencies come first in the alphabet.

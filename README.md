@@ -99,6 +99,9 @@ A datagram that's too long, or doesn't begin with a verb and an id, gets no repl
 a public address that's shorter than even `unpadded` would be. Anyone who can reach the port can ask
 for prices, and replies aren't signed, so run it on a network that you trust.
 
+The feed and the clients share one port, so more requests than the server can answer will hold up the
+feed. Until a new quote or a withdrawal is read, the old quote is used.
+
 ## What's proved, and what's tested
 
 **Proved about prices,** for every set of quotes and every amount:
