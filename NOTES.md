@@ -1,7 +1,10 @@
 # Notes
 
 ## Open questions
-None.
+- **Should a withdrawal that gets `before_start` still stop the pair's older quote?** Here it changes
+  nothing, as the owner asked. But if the server's clock alone jumps ahead by more than the time that
+  it has been running, all that the feed sends is refused. Once the clock is put right, the older
+  quote is used for whatever is left of its time, unless the feed sends the withdrawal again.
 
 ## Rules that must always hold
 1. I'm never shown a price that comes from an expired quote.
@@ -14,7 +17,7 @@ None.
    money.
 5. No other short chain of fresh quotes would have given me a better price.
 6. Only the feed can set a rate. While the server runs, a late or repeated datagram never brings an
-   older rate back.
+   older rate back. Which of two quotes is older goes by their dates.
 7. A quote is never used for longer than it was meant to last, so a withdrawal never gives a price.
 8. A quote dated before the server started is never accepted.
 

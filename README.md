@@ -62,7 +62,8 @@ the server has been running, rounded down to a millisecond.
 A date can't show which side of a restart a quote was made on if the clocks disagree. If the feed's
 clock is ahead and the restart is quick, or the server's clock has been set back since, an old quote
 can still be accepted, until the feed sends that pair a later-dated one. If the feed's clock is
-behind, its new quotes are refused for that long after a start.
+behind, its new quotes are refused for that long after a start. A withdrawal that's refused has no
+effect, so the feed should keep sending one, dated afresh, until it gets `OK`.
 
 **Setting the clock back.** A quote isn't used while the server's clock is more than two seconds
 behind where it would be if nobody had set it since that quote arrived. Prices come from the

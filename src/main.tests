@@ -273,6 +273,19 @@ test "a late quote is taken if it's dated since the start" {
   })
 }
 
+test "a withdrawal that's refused while the server's clock is ahead has to be sent again" {
+  with_server(() => {
+    _ = publish("USD JPY 150 151 0 0 0")
+    withdrawal = quote_datagram("USD JPY 150 151 0 0 0", Clock.now(), 0s)
+    move_clock(1h)
+    expect ask(withdrawal) == "ERR q before_start\n"
+    move_clock(-1h)
+    expect ask("SEND a 10000 USD JPY").starts_with("OK a send=10000 receive=15000 ")
+    expect ask(withdrawal).starts_with("OK q ")
+    expect ask("SEND a 10000 USD JPY") == "ERR a no_chain\n"
+  })
+}
+
 test "a client can look up a currency's smallest unit" {
   with_server(() => {
     expect ask("CURRENCY a JPY") == "OK a places=0\n"
