@@ -116,10 +116,11 @@ fn main() {
   }
 
   // After a restart an old datagram is refused, and a quote that's dated at once is taken.
-  _restarted = start_server(port)
+  restarted = start_server(port)
   now = Clock.now()
   feed = connect(port)
   check(feed, quote_datagram("AAA AAB 1 1", quoted_at), "ERR q before_start\n")
   check(feed, "SEND a 100 AAA AAB", "ERR a no_chain\n")
   check(feed, quote_datagram("AAA AAB 1 1", now), "OK q expires={(now + 1h).ms()}\n")
+  _ = exec.stop(restarted, :term, 10s)
 }
