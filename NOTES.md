@@ -1,13 +1,10 @@
 # Notes
 
 ## Open questions
-- **Should a withdrawal that gets `before_start` still stop the pair's older quote?** Here it changes
-  nothing, as the owner asked. But if the server's clock alone jumps ahead by more than the time that
-  it has been running, all that the feed sends is refused. Once the clock is put right, the older
-  quote is used for whatever is left of its time, unless the feed sends the withdrawal again.
+None.
 
 ## Rules that must always hold
-1. I'm never shown a price that comes from an expired quote.
+1. I'm never shown a price that comes from an expired quote. A receipt is a record, and not a price.
 2. An answer's `expires` is exactly the earliest of its quotes'. However the clock is set, when I'm
    given an answer, its `expires` promises at most two seconds more than its first quote to expire
    really has left.
@@ -15,11 +12,17 @@
    smaller payment would have done.
 4. Every amount is an exact whole number of its currency's smallest unit, and rounding never creates
    money.
-5. No other short chain of fresh quotes would have given me a better price.
+5. No other short chain of fresh quotes would have given me a better price. For a hold, that's when
+   it was made, and among the quotes that had as long left as I asked for.
 6. Only the feed can set a rate. While the server runs, a late or repeated datagram never brings an
    older rate back. Which of two quotes is older goes by their dates.
 7. A quote is never used for longer than it was meant to last, so a withdrawal never gives a price.
 8. A quote dated before the server started is never accepted.
+9. When I accept a hold, I get exactly the amounts that it showed, whatever has been quoted since.
+10. A hold never becomes accepted while one of its quotes is expired, or after one of its pairs is
+    withdrawn.
+11. While a hold is remembered, I'm never told two different endings for it, however datagrams are
+    repeated or delayed.
 
 ## Other rules
 - There's one signed feed, with one quote for each pair, so rival dealers' quotes aren't compared.
@@ -49,4 +52,15 @@
 - If the wall clock jumps ahead and then comes back, a quote is used again for whatever is left of
   its time.
 - A 6to4 or NAT64 sender counts as private if the IPv4 address inside its address is.
+- A refused withdrawal changes nothing, for quotes or for holds.
+- Only a quote whose two times are equal is a withdrawal. One that has merely expired by the time it
+  arrives ends no holds.
+- A hold's terms are compared by value, so `0100` and `100` are the same amount.
+- A repeated `HOLD` gives its price while the hold is open, even with less than `MIN_MS` left.
+- `name_taken` and `wrong_amounts` tell no ending, so they make none final. They're also given for a
+  hold that has ended.
+- A malformed `HOLD` or `ACCEPT` gets the first that applies of `bad_request`, `bad_name`,
+  `unknown_currency`, `same_currency`, `bad_amount` and `bad_time`, before its name is looked up.
+- A `HOLD` or `ACCEPT` from a public address that's shorter than `not_private` would be gets
+  `unpadded`, or no reply if that's too long as well.
 - The exit code is 0 after SIGTERM or SIGINT, 2 for a bad setting, and 1 for any other failure.
