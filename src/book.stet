@@ -56,9 +56,9 @@ pub spec fn Book.follows(self, earlier: Book) -> Bool {
   }
 }
 
-pub fn Book.fresh_leg(self, from: Code, to: Code, now: Now) -> read Leg? {
+pub fn Book.fresh_leg(self, from: Code, to: Code, now: Now, min_left: Duration = 0s) -> read Leg? {
   leg = try @legs.get((from, to))
-  if leg.expiry.is_fresh(now) { leg } else { none }
+  if leg.expiry.lasts(min_left, now) { leg } else { none }
 }
 
 // Makes this the pair's quote, whichever way round the last one was, and returns when it expires.

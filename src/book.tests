@@ -51,6 +51,14 @@ test "a quote is used while the clock is two seconds behind, and no more" {
   expect book.euro_price(set_back(now, 2s + 1us)) is none
 }
 
+test "the time that a quote has left goes by whichever clock gives less" {
+  book = book_with(first)
+  (step, left) = each((1s, 20s), (-1s, 19s))
+  now = set_back(after(10s), step)
+  expect book.fresh_leg(eur.code, usd.code, now, min_left: left) is not none
+  expect book.fresh_leg(eur.code, usd.code, now, min_left: left + 1us) is none
+}
+
 test "a quote that's dated ahead lasts from when it first arrived, even if it's sent again" {
   var book = new_book()
   expect book.publish(first, after(-2s)) == noon + 28s

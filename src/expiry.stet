@@ -45,3 +45,8 @@ pub fn Expiry.is_fresh(self, now: Now) -> Bool {
   left = @deadline - now.steady
   promised > 0s and left > 0s and promised - left <= max_step_back
 }
+
+// Whether it's fresh, and has at least `min_left` to go on both clocks.
+pub fn Expiry.lasts(self, min_left: Duration, now: Now) -> Bool {
+  @is_fresh(now) and @at - now.wall >= min_left and @deadline - now.steady >= min_left
+}

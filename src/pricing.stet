@@ -8,7 +8,8 @@ import ./expiry { Now }
 // Which of the two amounts the customer has fixed.
 pub type Goal = send(Amount) | deliver(Amount)
 
-pub data Order { from: Code, to: Code, goal: Goal } where from != to
+// Only quotes that have at least `min_left` to go on both clocks are used.
+pub data Order { from: Code, to: Code, goal: Goal, min_left: Duration = 0s } where from != to
 
 pub data Offer { sent: Amount, received: Amount, legs: List<Leg>, expires_at: Moment }
 
@@ -16,11 +17,12 @@ pub data Offer { sent: Amount, received: Amount, legs: List<Leg>, expires_at: Mo
 pub type NoOffer = no_chain | unconvertible_amount
 
 // One to three of the book's fresh legs, which join the two currencies and visit none twice. A
-// fresh leg has time left on both clocks, and at most two seconds more on the wall clock.
-pub spec fn is_chain(legs: [Leg], book: Book, from: Code, to: Code, now: Now) -> Bool {
+// fresh leg has time left on both clocks, and at most two seconds more on the wall clock. Each also
+// has as long left as the order asks for.
+pub spec fn is_chain(legs: [Leg], book: Book, order: Order, now: Now) -> Bool {
   1 <= legs.size <= 3
-    and legs[0].from == from
-    and legs[legs.size - 1].to == to
+    and legs[0].from == order.from
+    and legs[legs.size - 1].to == order.to
     and (every i in 1..legs.size { legs[i - 1].to == legs[i].from })
     and (every i in 0..legs.size {
       every j in i..legs.size { legs[i].from != legs[j].to }
@@ -31,6 +33,9 @@ pub spec fn is_chain(legs: [Leg], book: Book, from: Code, to: Code, now: Now) ->
     })
     and (every leg in legs {
       leg.expiry.at - now.wall <= (leg.expiry.deadline - now.steady) + 2s
+    })
+    and (every leg in legs {
+      min(leg.expiry.at - now.wall, leg.expiry.deadline - now.steady) >= order.min_left
     })
 }
 
@@ -60,7 +65,7 @@ pub spec fn is_unbeaten_by(offer: Offer?, legs: [Leg], goal: Goal) -> Bool {
 }
 
 pub fn best_offer(book: Book, order: Order, now: Now) -> Offer fails NoOffer {
-  claim if succeeds { is_chain(result.legs, book, order.from, order.to, now) }
+  claim if succeeds { is_chain(result.legs, book, order, now) }
   claim if succeeds {
     result.is_honest(order.goal) and now.wall < result.expires_at
   }
@@ -77,7 +82,7 @@ pub fn best_offer(book: Book, order: Order, now: Now) -> Offer fails NoOffer {
   }
 
   claim every legs: List<Leg> {
-    if is_chain(legs, book, order.from, order.to, now) {
+    if is_chain(legs, book, order, now) {
       if succeeds {
         is_unbeaten_by(result, legs, order.goal)
       } else {
@@ -88,19 +93,18 @@ pub fn best_offer(book: Book, order: Order, now: Now) -> Offer fails NoOffer {
 
   // The amount is only blamed if there's a chain.
   claim if fails :unconvertible_amount {
-    any legs: List<Leg> { is_chain(legs, book, order.from, order.to, now) }
+    any legs: List<Leg> { is_chain(legs, book, order, now) }
   }
 
   var best: Offer? = none, has_chain = false
   for _, leg in book.legs {
     // The best so far is a real offer, and no chain whose pivot has been visited beats it.
     invariant if best is some(offer) {
-      is_chain(offer.legs, book, order.from, order.to, now) and offer.is_honest(order.goal)
+      is_chain(offer.legs, book, order, now) and offer.is_honest(order.goal)
     }
 
     invariant every legs: List<Leg> {
-      if is_chain(legs, book, order.from, order.to, now)
-          and not _rest.has((pivot(legs).from, pivot(legs).to)) {
+      if is_chain(legs, book, order, now) and not _rest.has((pivot(legs).from, pivot(legs).to)) {
         has_chain and is_unbeaten_by(best, legs, order.goal)
       }
     }
@@ -126,16 +130,17 @@ spec fn pivot(legs: [Leg]) -> Leg {
 // Returns the chain whose pivot is this leg, if there is one.
 fn chain_around(leg: Leg, book: Book, order: Order, now: Now) -> List<Leg>? {
   proved require book.legs.get((leg.from, leg.to)) == leg
-  claim if result is some(legs) { is_chain(legs, book, order.from, order.to, now) }
+  claim if result is some(legs) { is_chain(legs, book, order, now) }
   claim every legs: List<Leg> {
-    if is_chain(legs, book, order.from, order.to, now) and pivot(legs) == leg { result == legs }
+    if is_chain(legs, book, order, now) and pivot(legs) == leg { result == legs }
   }
 
-  if not leg.expiry.is_fresh(now) or leg.to == order.from or leg.from == order.to { return none }
+  if not leg.expiry.lasts(order.min_left, now) { return none }
+  if leg.to == order.from or leg.from == order.to { return none }
   if leg.from == order.from and leg.to == order.to { return [leg] }
-  last = try book.fresh_leg(leg.to, order.to, now)
+  last = try book.fresh_leg(leg.to, order.to, now, order.min_left)
   if leg.from == order.from { return [leg, last] }
-  [try book.fresh_leg(order.from, leg.from, now), leg, last]
+  [try book.fresh_leg(order.from, leg.from, now, order.min_left), leg, last]
 }
 
 // Returns the best way to meet the goal through these legs, if there is one.

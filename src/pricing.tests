@@ -13,8 +13,9 @@ fn at_rate(base: Currency, counter: Currency, rate: Rate, lifetime: Duration = 3
 }
 
 // The best offer from pounds to yen, as its two amounts and the currencies that it passes through.
-fn to_yen(quotes: [Quote], goal: Goal, elapsed: Duration = 0s) -> Text {
-  offer = best_offer(book_of(quotes), Order { from: gbp.code, to: jpy.code, goal }, after(elapsed))
+fn to_yen(quotes: [Quote], goal: Goal, elapsed: Duration = 0s, min_left: Duration = 0s) -> Text {
+  order = Order { from: gbp.code, to: jpy.code, goal, min_left }
+  offer = best_offer(book_of(quotes), order, after(elapsed))
   "{offer.sent} {offer.legs.map(leg => name_of(leg.to)).join(" ")} {offer.received}"
 }
 
@@ -44,6 +45,15 @@ test "a better chain is passed over once any of its quotes has expired" {
   expect to_yen(all, :send(100), 5s - 1us) == "100 EUR USD JPY 200"
   expect to_yen(all, :send(100), 5s) == "100 JPY 100"
   expect to_yen(all, :send(100), 30s) fails :no_chain
+}
+
+test "a better chain is passed over if any of its quotes has less time left than the order asks for" {
+  var quotes = [at_rate(gbp, eur, 2), at_rate(eur, usd, 1), at_rate(usd, jpy, 100)]
+  quotes[each(0..3)].expires_at = noon + 5s
+  all = quotes[..] + [at_rate(gbp, jpy, 100)]
+  expect to_yen(all, :send(100), 1s, min_left: 4s) == "100 EUR USD JPY 200"
+  expect to_yen(all, :send(100), 1s + 1us, min_left: 4s) == "100 JPY 100"
+  expect to_yen(all, :send(100), 1s + 1us, min_left: 29s) fails :no_chain
 }
 
 test "an amount that no chain can carry isn't mistaken for a missing chain" {
