@@ -26,6 +26,9 @@ pub type Book {
   pub readonly max_age: MaxAge,
   pub readonly started: MonotonicTime,  // when the server began to listen
   pub readonly legs: Map<(Code, Code), Leg>,
+
+  // The date of each pair's latest withdrawal, which outlasts any newer quote.
+  pub readonly withdrawals: Map<(Code, Code), Moment>,
 }
   claim every key, leg in @legs { key == (leg.from, leg.to) and leg.from != leg.to }
   claim every _, leg in @legs {
@@ -46,7 +49,7 @@ pub type Book {
 pub type Rejection = before_start | dated_in_future | superseded
 
 pub fn Book.new(max_age: MaxAge, started: MonotonicTime) -> Book {
-  Book { max_age, started, legs: Map() }
+  Book { max_age, started, legs: Map(), withdrawals: Map() }
 }
 
 // No pair has been forgotten since `earlier`, and any leg that has changed is newer.
@@ -54,6 +57,12 @@ pub spec fn Book.follows(self, earlier: Book) -> Bool {
   @max_age == earlier.max_age and @started == earlier.started and every key, leg in earlier.legs {
     @legs.get(key) is some(current) and (current == leg or current.quoted_at > leg.quoted_at)
   }
+}
+
+// Whether this leg's pair has been withdrawn since it was quoted, even if it had been replaced by
+// then. A pair's dates only go up, so they give the order in which its quotes were accepted.
+pub fn Book.has_withdrawn(self, leg: Leg) -> Bool {
+  @withdrawals.get((leg.from, leg.to)) is some(date) and date >= leg.quoted_at
 }
 
 pub fn Book.fresh_leg(self, from: Code, to: Code, now: Now, min_left: Duration = 0s) -> read Leg? {
@@ -144,6 +153,11 @@ pub fn Book.publish(edit self, quote: Quote, now: Now) -> Moment fails Rejection
 
   @legs[(base, counter)] = selling
   @legs[(counter, base)] = Leg { ..selling, from: counter, to: base, exchange: quote.buying_base() }
+  if quote.expires_at == quoted_at {
+    @withdrawals[(base, counter)] = quoted_at
+    @withdrawals[(counter, base)] = quoted_at
+  }
+
   expiry.at
 }
 

@@ -1,4 +1,4 @@
-import ./samples { after, eur, new_book, noon, plain_quote, usd }
+import ./samples { after, eur, gbp, new_book, noon, plain_quote, usd }
 
 const first = plain_quote(eur, usd, 1.08, 1.10)
 const second = Quote { ..first, bid: 1.09, quoted_at: noon + 1s }
@@ -93,6 +93,32 @@ test "a quote that expires as it's made withdraws the pair" {
   _ = book.publish(Quote { ..second, expires_at: second.quoted_at }, after(2s))
   expect book.publish(first, after(2s)) fails :superseded
   expect book.euro_price(after(2s)) is none
+}
+
+fn withdrawal_of(quote: Quote, quoted_at: Moment) -> Quote {
+  Quote { ..quote, quoted_at, expires_at: quoted_at }
+}
+
+test "a withdrawal covers all of its pair's earlier quotes for good, and no later one" {
+  var book = book_with(first)
+  pair = each((eur.code, usd.code), (usd.code, eur.code))
+  replaced = book.legs[pair]
+  _ = book.publish(second, after(1s))
+  expect not book.has_withdrawn(replaced)
+
+  _ = book.publish(withdrawal_of(each(first, plain_quote(usd, eur, 1, 1)), noon + 2s), after(2s))
+  _ = book.publish(Quote { ..first, quoted_at: noon + 3s }, after(3s))
+  expect book.has_withdrawn(replaced) and not book.has_withdrawn(book.legs[pair])
+}
+
+test "a refused withdrawal, another pair's, and a quote that arrives expired withdraw nothing" {
+  var book = book_with(first)
+  leg = book.legs[(eur.code, usd.code)]
+  expect book.publish(withdrawal_of(first, noon), after(5s)) fails :superseded
+  expect book.publish(withdrawal_of(first, noon + 1h), after(5s)) fails :dated_in_future
+  _ = book.publish(withdrawal_of(plain_quote(eur, gbp, 1, 1), noon + 1s), after(5s))
+  _ = book.publish(Quote { ..second, expires_at: second.quoted_at + 1ms }, after(5s))
+  expect not book.has_withdrawn(leg)
 }
 
 test "a quote may be dated in the millisecond of the start, and no earlier, however the clock is set" {
