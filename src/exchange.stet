@@ -19,6 +19,13 @@ pub spec fn Exchange.payout(self, sent: Int) -> Int {
   if sent <= fee { 0 } else { (sent - fee) * @units_out / @units_in }
 }
 
+// The percentage and the fixed fee together, in the currency that goes in.
+pub fn Exchange.fee(self, sent: Amount) -> Int {
+  claim result == (sent * @fee_bps).ceil_div(10_000) + @fixed_fee
+
+  Int(divide_up(i128(sent) * @fee_bps, 10_000)) + @fixed_fee
+}
+
 // Returns what arrives, or none if that's nothing or too large to be an Amount.
 pub fn Exchange.convert(self, sent: Amount) -> Amount? {
   claim (result is not none) == (1 <= @payout(sent) <= max_amount)
@@ -29,7 +36,7 @@ pub fn Exchange.convert(self, sent: Amount) -> Amount? {
     received * @units_in * 10_000 <= (sent * (10_000 - @fee_bps) - @fixed_fee * 10_000) * @units_out
   }
 
-  net = sent - divide_up(i128(sent) * @fee_bps, 10_000) - @fixed_fee
+  net = i128(sent) - @fee(sent)
   if net <= 0 { return none }
   Amount.of(net * @units_out / @units_in)
 }
