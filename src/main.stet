@@ -67,7 +67,7 @@ fn serve(socket: net.Socket, take service: Service) -> Bool {
   }
 
   // Each datagram is judged by the time on both clocks after it arrived.
-  claim before Service.respond(_, _, now, _) {
+  claim before Service.respond(_, _, now, _, _) {
     last Clock.now returned wall
       and last Clock.monotonic returned steady
       and now == Now { wall, steady }
@@ -75,7 +75,7 @@ fn serve(socket: net.Socket, take service: Service) -> Bool {
   }
 
   // The service is given the datagram that arrived, and what's sent is its answer.
-  claim before Service.respond(_, datagram, _, _) {
+  claim before Service.respond(_, datagram, _, _, _) {
     last Udp.receive(_, received, _) returned :ok(_, _) and datagram == received
   }
 
@@ -83,18 +83,25 @@ fn serve(socket: net.Socket, take service: Service) -> Bool {
     last Service.respond returned some(answer) and reply == answer.bytes
   }
 
+  // The service is told that a sender is private just when it is.
+  claim before Service.respond(_, _, _, _, is_private) {
+    last Udp.receive returned :ok(_, sender) and is_private == is_on_private_network(sender)
+  }
+
   // Each datagram finds the service just as the one before left it.
-  claim before Service.respond(current, _, _, _) {
+  claim before Service.respond(current, _, _, _, _) {
     not Service.respond called
-      or (last Service.respond(previous, _, _, _) returned _ and identical(current, previous))
+      or (last Service.respond(previous, _, _, _, _) returned _ and identical(current, previous))
   }
 
   loop {
     var datagram = List<u8>()
     match Udp.receive(socket, edit datagram, protocol.max_datagram_size) {
       :ok(size, sender) => {
-        max_size = protocol.max_reply_size(sender.endpoint()?.address, size)
-        reply = service.respond(datagram, Now.read(), max_size) else continue
+        address = sender.endpoint()?.address
+        max_size = protocol.max_reply_size(address, size)
+        is_private = protocol.is_private(address)
+        reply = service.respond(datagram, Now.read(), max_size, is_private) else continue
         _ = Udp.reply(socket, sender, reply)  // If the reply is lost, the client asks again.
       }
       :refused | :timed_out => {}

@@ -286,6 +286,104 @@ test "a withdrawal that's refused while the server's clock is ahead has to be se
   })
 }
 
+fn withdraw(pair: Str) { _ = publish("{pair} 1 1 0 0 0", lifetime: 0s) }
+
+// Holds three prices for pounds in yen, and then quotes a worse rate. Returns when they expire.
+fn hold_yen_and_move_the_market() -> Int {
+  _ = publish("GBP USD 1.2700 1.2705 20 0 0", lifetime: 60s)
+  expires = publish("USD JPY 149.50 149.55 0 30 50")
+  rest = "chain=GBP,USD,JPY expires={expires}\n"
+  expect ask("HOLD a h1 SEND 10000 GBP JPY 0") == "OK a send=10000 receive=18902 {rest}"
+  expect ask("HOLD a h2 DELIVER 20000 GBP JPY 0") == "OK a send=10580 receive=20000 {rest}"
+  expect ask("HOLD a h3 DELIVER 20000 GBP JPY 0") == "OK a send=10580 receive=20000 {rest}"
+
+  _ = publish("USD JPY 140 141 0 40 50", lifetime: 60s)
+  expect ask("SEND a 10000 GBP JPY").starts_with("OK a send=10000 receive=17687 ")
+  expires
+}
+
+test "a held price outlasts a newer quote until its own expiry, and its name has one set of terms" {
+  with_server(() => {
+    expires = hold_yen_and_move_the_market()
+    answer = "OK b send=10000 receive=18902 chain=GBP,USD,JPY expires={expires}\n"
+    expect ask("HOLD b h1 SEND 10000 GBP JPY 0", client: "another") == answer
+    expect ask("HOLD b h1 SEND 010000 GBP JPY 00") == answer
+    for terms in [
+      "SEND 10000 GBP JPY 1",
+      "DELIVER 10000 GBP JPY 0",
+      "SEND 10001 GBP JPY 0",
+      "SEND 10000 USD JPY 0",
+      "SEND 10000 GBP USD 0",
+    ] {
+      expect ask("HOLD b h1 {terms}") == "ERR b name_taken\n"
+    }
+
+    wait(Moment.from_ms(expires) - 1ms - Clock.now())
+    expect ask("HOLD b h1 SEND 10000 GBP JPY 0") == answer
+    expect ask("HOLD b h1 SEND 10000 GBP JPY 0") == "ERR b expired\n"
+    expect ask("HOLD b h1 SEND 10000 GBP JPY 1") == "ERR b name_taken\n"
+  })
+}
+
+// Holds a better price for euros in dollars that expires soon, and a worse one that lasts.
+fn hold_quick_and_slow() {
+  direct = publish("EUR USD 1.08 1.09 0 0 0", lifetime: 8s)
+  chained = publish("EUR GBP 0.85 0.86 0 0 0", lifetime: 60s)
+  _ = publish("GBP USD 1.27 1.28 0 0 0", lifetime: 60s)
+  expect ask("HOLD a quick SEND 10000 EUR USD 5000")
+    == "OK a send=10000 receive=10800 chain=EUR,USD expires={direct}\n"
+  expect ask("HOLD a slow SEND 10000 EUR USD 61000") == "ERR a no_chain\n"
+  expect ask("HOLD a slow SEND 10000 EUR USD 20000")
+    == "OK a send=10000 receive=10795 chain=EUR,GBP,USD expires={chained}\n"
+}
+
+test "a hold uses only the quotes that have long enough left when it's made" {
+  with_server(() => {
+    hold_quick_and_slow()
+    expect ask("HOLD a tiny SEND 1 EUR USD 20000") == "ERR a unconvertible_amount\n"
+    expect ask("SEND a 1 EUR USD").starts_with("OK a send=1 receive=1 ")
+    wait(7s)
+    expect ask("HOLD a quick SEND 10000 EUR USD 5000").starts_with("OK a send=10000 receive=10800 ")
+  })
+}
+
+test "a withdrawn hold is told as expired if it's that too, unless it has been told already" {
+  with_server(() => {
+    _ = hold_yen_and_move_the_market()
+    withdraw(each("GBP USD", "JPY USD"))
+    expect ask("HOLD a h2 DELIVER 20000 GBP JPY 0") == "ERR a withdrawn\n"
+    expect ask("HOLD a h3 DELIVER 1 GBP JPY 0") == "ERR a name_taken\n"
+    wait(30s)
+    expect ask("HOLD a h2 DELIVER 20000 GBP JPY 0") == "ERR a withdrawn\n"
+    expect ask("HOLD a h3 DELIVER 20000 GBP JPY 0") == "ERR a expired\n"
+  })
+}
+
+test "a malformed hold is refused with the first reason that applies, and keeps nothing" {
+  with_server(() => {
+    _ = publish("EUR USD 1.08 1.09 0 0 0")
+    for (arguments, reason) in [
+      ("h1 BUY 10000 EUR USD 0", "bad_request"),
+      ("h1 SEND 10000 EUR USD", "bad_request"),
+      ("h1 SEND 10000 EUR USD 0 0", "bad_request"),
+      ("é BUY 0 XXX XXX -1", "bad_request"),
+      ("{"n".repeat(65)} SEND 10000 EUR USD 0", "bad_name"),
+      ("é SEND 0 XXX XXX -1", "bad_name"),
+      ("h1 SEND 0 XXX XXX -1", "unknown_currency"),
+      ("h1 SEND 0 EUR EUR -1", "same_currency"),
+      ("h1 DELIVER 0 EUR USD -1", "bad_amount"),
+      ("h1 SEND 10000 EUR USD -1", "bad_time"),
+      ("h1 SEND 10000 EUR USD 1.5", "bad_time"),
+      ("h1 SEND 10000 EUR USD 86400001", "bad_time"),
+      ("h1 SEND 10000 EUR USD 86400000", "no_chain"),
+    ] {
+      expect ask("HOLD a {arguments}") == "ERR a {reason}\n"
+    }
+
+    expect ask("HOLD a {each("h1", "n".repeat(64))} SEND 5 EUR USD 0").starts_with("OK a send=5 ")
+  })
+}
+
 test "a client can look up a currency's smallest unit" {
   with_server(() => {
     expect ask("CURRENCY a JPY") == "OK a places=0\n"

@@ -11,11 +11,14 @@ pub const max_datagram_size = 1200
 
 const max_id_size = 64
 
+const max_min_left_ms = 86_400_000
+
 pub table Verb | word: Str {
   currency     | "CURRENCY"
   quote        | "QUOTE"
   send         | "SEND"
   deliver      | "DELIVER"
+  hold         | "HOLD"
 }
 
 // The client chooses the id, and uses it to match a reply to its request.
@@ -36,6 +39,11 @@ pub type Refusal =
   | bad_amount
   | no_chain
   | unconvertible_amount
+  | not_private
+  | bad_name
+  | name_taken
+  | expired
+  | withdrawn
   | unpadded
 
 // Returns none for a datagram that must get no reply. That includes any reply, since two servers
@@ -70,6 +78,20 @@ pub fn parse_order(arguments: [[u8]], currencies: Currencies, goal: fn(Amount) -
   Order { from: from.code, to: to.code, goal: goal(parse_amount(amount) else fail :bad_amount) }
 }
 
+// Returns the hold's name and its terms.
+pub fn parse_hold(arguments: [[u8]], currencies: Currencies) -> (Str, Order) fails Refusal {
+  [name_word, kind, _, _, _, min_ms] = arguments else fail :bad_request
+  is_send = kind == Verb.send.word.bytes
+  if not is_send and kind != Verb.deliver.word.bytes { fail :bad_request }
+
+  name = parse_id(name_word) else fail :bad_name
+  order = parse_order(arguments[2..5], currencies, amount => {
+    if is_send { :send(amount) } else { :deliver(amount) }
+  })
+
+  (name, Order { ..order, min_left: parse_min_left(min_ms) else fail :bad_time })
+}
+
 // The last argument is the signature, which the caller checks.
 pub fn parse_quote(arguments: [[u8]], currencies: Currencies) -> Quote fails Refusal {
   if arguments.size != 10 { fail :bad_request }
@@ -99,20 +121,25 @@ fn parse_fixed_fee(word: [u8]) -> FixedFee? { FixedFee.of(try word.parse_digits(
 // A time is a count of milliseconds since 1970.
 fn parse_time(word: [u8]) -> Moment? { Moment.checked_from_ms(try word.parse_digits(10)) }
 
+fn parse_min_left(word: [u8]) -> Duration? {
+  ms = try word.parse_digits(10)
+  if ms <= max_min_left_ms { Duration.from_ms(ms) } else { none }
+}
+
 pub fn offer_fields(order: Order, offer: Offer) -> Text {
   var chain = name_of(order.from)
   for leg in offer.legs { chain.add(",{name_of(leg.to)}") }
   "send={offer.sent} receive={offer.received} chain={chain} expires={offer.expires_at.ms()}"
 }
 
+pub fn is_private(sender: addr.Addr?) -> Bool {
+  sender?.scope() is some(:loopback | :private | :link_local)
+}
+
 // A sender's address can be forged, so replies that are longer than their requests could be used to
 // flood a stranger. Only a sender on a private network is trusted with those.
 pub fn max_reply_size(sender: addr.Addr?, request_size: Int) -> Int {
-  if sender?.scope() is some(:loopback | :private | :link_local) {
-    max_datagram_size
-  } else {
-    request_size
-  }
+  if is_private(sender) { max_datagram_size } else { request_size }
 }
 
 pub fn ok_reply(id: Str, fields: Str) -> Text { "OK {id} {fields}\n" }

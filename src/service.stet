@@ -4,10 +4,16 @@ import ./currency { Currencies }
 import ./expiry { Now }
 import ./feed { FeedKey }
 import ./exchange { Amount }
+import ./holds { HoldRefusal, Holds }
 import ./pricing { Goal, Order }
 import ./protocol { Refusal, Request }
 
-pub type Service { currencies: Currencies, feed_key: FeedKey, pub readonly book: Book }
+pub type Service {
+  currencies: Currencies,
+  feed_key: FeedKey,
+  pub readonly book: Book,
+  holds: Holds,
+}
   claim every method { @book.follows(old @book) }
 
 pub fn Service.new(
@@ -20,15 +26,23 @@ pub fn Service.new(
     and result.book.started == started
     and result.book.legs.is_empty()
 
-  Service { currencies, feed_key, book: Book(max_age, started) }
+  Service { currencies, feed_key, book: Book(max_age, started), holds: Holds() }
 }
 
 // Returns none if the datagram isn't a request, or if not even a refusal fits in `max_size`.
-pub fn Service.respond(edit self, datagram: [u8], now: Now, max_size: Int) -> Text? {
+// `is_private` says whether the sender is on a private network.
+pub fn Service.respond(
+  edit self,
+  datagram: [u8],
+  now: Now,
+  max_size: Int,
+  is_private: Bool,
+) -> Text? {
   claim if result is some(reply) { reply.size <= max_size }
 
   // Only a datagram that the feed signed can change a quote.
-  claim (old @feed_key).has_signed(datagram) or identical(self, old self)
+  claim (old @feed_key).has_signed(datagram)
+    or identical(self, Service { ..old self, holds: @holds })
   claim @feed_key == old @feed_key
 
   // A well-formed request for a price gets the best offer, or the reason why there's none.
@@ -45,7 +59,10 @@ pub fn Service.respond(edit self, datagram: [u8], now: Now, max_size: Int) -> Te
   claim identical(@book, (old self).book_after(datagram, now))
 
   request = try protocol.parse_request(datagram)
-  var reply = protocol.ok_reply(request.id, @run(request, datagram, now)) catch refusal {
+  var reply = protocol.ok_reply(
+    request.id,
+    @run(request, datagram, now, is_private),
+  ) catch refusal {
     protocol.error_reply(request.id, refusal)
   }
 
@@ -54,12 +71,15 @@ pub fn Service.respond(edit self, datagram: [u8], now: Now, max_size: Int) -> Te
 }
 
 // Returns the fields of the reply.
-fn Service.run(edit self, request: Request, datagram: [u8], now: Now) -> Text fails Refusal {
+fn Service.run(edit self, request: Request, datagram: [u8], now: Now, is_private: Bool) -> Text
+    fails Refusal {
   match request.verb {
     :currency => @describe_currency(request.arguments)
     :quote => @publish(request.arguments, datagram, now)
     :send => @price(request.arguments, now, amount => :send(amount))
     :deliver => @price(request.arguments, now, amount => :deliver(amount))
+    :hold if not is_private => fail :not_private
+    :hold => @hold(request.arguments, now)
   }
 }
 
@@ -95,6 +115,20 @@ fn Service.price(self, arguments: [[u8]], now: Now, goal: fn(Amount) -> Goal) ->
   protocol.offer_fields(order, offer)
 }
 
+fn Service.hold(edit self, arguments: [[u8]], now: Now) -> Text fails Refusal {
+  (name, order) = protocol.parse_hold(arguments, @currencies)
+  offer = @holds.hold(name, order, @book, now) catch reason { fail refusal_for(reason) }
+  protocol.offer_fields(order, offer)
+}
+
+table refusal_for(reason: HoldRefusal) -> Refusal {
+  :name_taken                      => :name_taken
+  :ended(:expired)                 => :expired
+  :ended(:withdrawn)               => :withdrawn
+  :no_offer(:no_chain)             => :no_chain
+  :no_offer(:unconvertible_amount) => :unconvertible_amount
+}
+
 // No reply gives away anything about the key, now or through the quotes, beyond whether this
 // datagram was signed with it.
 pub fn Service.hides_its_key(
@@ -103,13 +137,14 @@ pub fn Service.hides_its_key(
   datagram: [u8],
   now: Now,
   max_size: Int,
+  is_private: Bool,
 ) -> ProofOnly<Bool> fails nothing {
   claim result
 
   if @feed_key.has_signed(datagram) != other_key.has_signed(datagram) { return proof_only(true) }
   var other = Service { ..self, feed_key: other_key }
-  reply = @respond(datagram, now, max_size)
-  other_reply = other.respond(datagram, now, max_size)
+  reply = @respond(datagram, now, max_size, is_private)
+  other_reply = other.respond(datagram, now, max_size, is_private)
   proof_only(reply == other_reply and identical(other, Service { ..self, feed_key: other_key }))
 }
 
@@ -121,7 +156,7 @@ fn Service.order_in(self, request: Request) -> Order? {
     match request.verb {
       :send => protocol.parse_order(request.arguments, @currencies, amount => :send(amount))
       :deliver => protocol.parse_order(request.arguments, @currencies, amount => :deliver(amount))
-      :currency | :quote => return none
+      :currency | :quote | :hold => return none
     }
   } catch _ {
     return none

@@ -198,7 +198,8 @@ fn new_service() -> Service {
 
 fn Service.ask(edit self, datagram: [u8], wall_ms: Int, elapsed_ms: Int = 0) -> Text {
   now = Now { wall: Moment.from_ms(wall_ms), steady: Clock.monotonic() + elapsed_ms * 1ms }
-  @respond(datagram, now, protocol.max_datagram_size) else panic("a request gets a reply")
+  @respond(datagram, now, protocol.max_datagram_size, is_private: true)
+    else panic("a request gets a reply")
 }
 
 fn signed(message: Str) -> Text { "{message} {codec.hex(sha256.hmac(key, message).to_send())}" }
@@ -376,7 +377,9 @@ fn reply_to(address: Str, datagram: Str) -> Text? {
   var service = new_service()
   _ = service.ask(signed("QUOTE q USD EUR 1 1 0 0 0 1000 9000"), 1000)
   now = Now { wall: Moment.from_ms(1000), steady: Clock.monotonic() }
-  service.respond(datagram, now, protocol.max_reply_size(addr.parse(address), datagram.size))
+  sender = addr.parse(address)
+  max_size = protocol.max_reply_size(sender, datagram.size)
+  service.respond(datagram, now, max_size, protocol.is_private(sender))
 }
 
 const dollar_in_euros = "OK a send=100 receive=100 chain=USD,EUR expires=9000\n"
@@ -391,6 +394,21 @@ test "a sender at a public address has to pad its request" {
 test "a sender on a private network doesn't" {
   address = each("127.0.0.1", "10.1.2.3", "::ffff:192.168.0.9", "::1", "fd00::1", "169.254.1.2")
   expect reply_to(address, "SEND a 100 USD EUR") == dollar_in_euros
+}
+
+const hold_a_dollar = "HOLD a h1 SEND 100 USD EUR 0"
+
+test "a sender at a public address can't hold a price, however it pads its request" {
+  address = each("8.8.8.8", "::ffff:8.8.8.8", "2606:4700::1111", "unknown")
+  expect reply_to(address, hold_a_dollar.pad_end(each(0, 200, 1200))) == "ERR a not_private\n"
+  expect reply_to(address, "HOLD a".pad_end(18)) == "ERR a not_private\n"
+  expect reply_to(address, "HOLD a".pad_end(17)) == "ERR a unpadded\n"
+  expect reply_to(address, "HOLD a") is none
+}
+
+test "a sender on a private network can" {
+  address = each("127.0.0.1", "10.1.2.3", "::ffff:192.168.0.9", "::1", "fd00::1", "169.254.1.2")
+  expect reply_to(address, hold_a_dollar) == dollar_in_euros
 }
 
 test "200 bytes are enough padding for the longest reply" {
