@@ -380,7 +380,108 @@ test "a malformed hold is refused with the first reason that applies, and keeps 
       expect ask("HOLD a {arguments}") == "ERR a {reason}\n"
     }
 
+    expect ask("ACCEPT a h1 10000 10800") == "ERR a unknown_hold\n"
     expect ask("HOLD a {each("h1", "n".repeat(64))} SEND 5 EUR USD 0").starts_with("OK a send=5 ")
+  })
+}
+
+test "an accepted hold gives the amounts that it showed, and its receipt outlasts its quotes" {
+  with_server(() => {
+    _ = hold_yen_and_move_the_market()
+    receipt = "OK c chain=GBP,USD,JPY amounts=10000,12674,18902 fees=20,30\n"
+    expect ask("ACCEPT c h1 10000 17687") == "ERR c wrong_amounts\n"
+    expect ask("ACCEPT c h1 10001 18902") == "ERR c wrong_amounts\n"
+    expect ask("ACCEPT c h1 10000 18902") == receipt
+    expect ask("ACCEPT c h2 10580 20000")
+      == "OK c chain=GBP,USD,JPY amounts=10580,13408,20000 fees=22,30\n"
+    expect ask("ACCEPT c h9 10000 18902") == "ERR c unknown_hold\n"
+
+    wait(31s)
+    expect ask("SEND a 10000 GBP JPY").starts_with("OK a send=10000 receive=17687 ")
+    expect ask("ACCEPT c h1 10000 18902") == receipt
+    expect ask("HOLD a h1 SEND 10000 GBP JPY 0") == "ERR a accepted\n"
+    expect ask("ACCEPT c h3 10580 20000") == "ERR c expired\n"
+    expect ask("HOLD a h3 DELIVER 20000 GBP JPY 0") == "ERR a expired\n"
+
+    withdraw("GBP USD")
+    expect ask("ACCEPT c h1 10000 18902") == receipt
+    expect ask("ACCEPT c h1 10000 17687") == "ERR c wrong_amounts\n"
+  })
+}
+
+test "a withdrawal ends its pair's holds for good, and a refused one ends none" {
+  with_server(() => {
+    hold_quick_and_slow()
+    _ = publish("GBP USD 1.26 1.27 0 0 0", lifetime: 60s)
+    withdrawal = quote_datagram("USD GBP 1 1 0 0 0", Clock.now(), 0s)
+    expect ask(withdrawal).starts_with("OK q ")
+    _ = publish("GBP USD 1.27 1.28 0 0 0", lifetime: 60s)
+    expect ask("ACCEPT c slow 10000 10795") == "ERR c withdrawn\n"
+    expect ask("ACCEPT c quick 10000 10800") == "OK c chain=EUR,USD amounts=10000,10800 fees=0\n"
+
+    expect ask("HOLD a again SEND 10000 EUR USD 20000")
+      .starts_with("OK a send=10000 receive=10795 ")
+    expect ask(withdrawal) == "ERR q superseded\n"
+    expect ask("ACCEPT c again 10000 10795")
+      == "OK c chain=EUR,GBP,USD amounts=10000,8500,10795 fees=0,0\n"
+    wait(70s)
+    expect ask("ACCEPT c slow 10000 10795") == "ERR c withdrawn\n"
+  })
+}
+
+const euro_receipt = "OK c chain=EUR,USD amounts=10000,10800 fees=0\n"
+
+// Holds one price as h1 and as h2, and returns the reply that both got.
+fn hold_euros_twice() -> Text {
+  expires = publish("EUR USD 1.08 1.09 0 0 0")
+  answer = "OK a send=10000 receive=10800 chain=EUR,USD expires={expires}\n"
+  for name in ["h1", "h2"] { expect ask("HOLD a {name} SEND 10000 EUR USD 0") == answer }
+  answer
+}
+
+test "setting the clock only ends a hold for good if a reply says that it has expired" {
+  with_server(() => {
+    _ = hold_euros_twice()
+    step = each(-1h, 1h)
+    move_clock(step)
+    expect ask(each("ACCEPT c h1 10000 10800", "HOLD c h1 SEND 10000 EUR USD 0"))
+      == "ERR c expired\n"
+    expect ask("ACCEPT c h2 10000 10801") == "ERR c wrong_amounts\n"
+    expect ask("HOLD c h2 SEND 10000 EUR USD 1") == "ERR c name_taken\n"
+    move_clock(-step)
+    expect ask("ACCEPT c h1 10000 10800") == "ERR c expired\n"
+    expect ask("ACCEPT c h2 10000 10800") == euro_receipt
+  })
+}
+
+test "when clients accept a hold just as the feed withdraws it, they're all told one ending" {
+  with_server(() => {
+    _ = hold_euros_twice()
+    withdrawal = quote_datagram("EUR USD 1 1 0 0 0", Clock.now(), 0s)
+    feed = each(0, 2, 4)
+    replies = simulate(only: [], () => tasks.map_index(5, i => {
+      ask(if i == feed { withdrawal } else { "ACCEPT c h1 10000 10800" }, client: "client-{i}")
+    }))
+
+    ending = ask("ACCEPT c h1 10000 10800")
+    expect [euro_receipt, "ERR c withdrawn\n"].has(ending)
+    expect replies[feed].starts_with("OK q ") and replies.count(reply => reply == ending) == 4
+    expect ask("ACCEPT c h2 10000 10800") == "ERR c withdrawn\n"
+  })
+}
+
+test "a malformed acceptance is refused with the first reason that applies" {
+  with_server(() => {
+    for (arguments, reason) in [
+      ("h1 10000", "bad_request"),
+      ("é 0 0 0", "bad_request"),
+      ("{"n".repeat(65)} 0 0", "bad_name"),
+      ("h1 0 10800", "bad_amount"),
+      ("h1 10000 1000000000000000001", "bad_amount"),
+      ("h1 10000 10800", "unknown_hold"),
+    ] {
+      expect ask("ACCEPT a {arguments}") == "ERR a {reason}\n"
+    }
   })
 }
 
@@ -460,6 +561,22 @@ test "a public sender never gets more bytes than it sent, and a private one does
       expect ask_from(address, request.pad_end(answer.size - 1)) == "ERR a unpadded\n"
       expect ask_from(address, "SEND a") == ""
     }
+  })
+}
+
+test "a public sender can neither make a hold nor accept one" {
+  while_serving(() => {
+    expect ask_from("8.8.4.4", quote_datagram("EUR USD 1.08 1.09 0 0 0", Clock.now()))
+      .starts_with("OK q ")
+    size = each(0, 200, 1200)
+    hold = "HOLD a h1 SEND 10000 EUR USD 0".pad_end(size)
+    accept = "ACCEPT a h1 10000 10800".pad_end(size)
+    expect ask_from("8.8.8.8", hold) == "ERR a not_private\n"
+    expect ask_from("127.0.0.1", accept) == "ERR a unknown_hold\n"
+
+    expect ask_from("10.1.2.3", hold).starts_with("OK a ")
+    expect ask_from("8.8.8.8", accept) == "ERR a not_private\n"
+    expect ask_from("10.1.2.3", hold).starts_with("OK a ")
   })
 }
 

@@ -5,6 +5,7 @@ import ./currency { Currencies, Currency, name_of }
 import ./exchange { Amount, BasisPoints, FixedFee }
 import ./pricing { Goal, Offer, Order }
 import ./quote { Quote, parse_rate }
+import ./receipt { Receipt }
 
 // This fits in one packet on any network. The server drops a longer datagram.
 pub const max_datagram_size = 1200
@@ -19,6 +20,7 @@ pub table Verb | word: Str {
   send         | "SEND"
   deliver      | "DELIVER"
   hold         | "HOLD"
+  accept       | "ACCEPT"
 }
 
 // The client chooses the id, and uses it to match a reply to its request.
@@ -42,6 +44,9 @@ pub type Refusal =
   | not_private
   | bad_name
   | name_taken
+  | unknown_hold
+  | wrong_amounts
+  | accepted
   | expired
   | withdrawn
   | unpadded
@@ -92,6 +97,16 @@ pub fn parse_hold(arguments: [[u8]], currencies: Currencies) -> (Str, Order) fai
   (name, Order { ..order, min_left: parse_min_left(min_ms) else fail :bad_time })
 }
 
+// Returns the hold's name, and the amounts to send and to receive that the customer saw.
+pub fn parse_acceptance(arguments: [[u8]]) -> (Str, Amount, Amount) fails Refusal {
+  [name, sent, received] = arguments else fail :bad_request
+  (
+    parse_id(name) else fail :bad_name,
+    parse_amount(sent) else fail :bad_amount,
+    parse_amount(received) else fail :bad_amount,
+  )
+}
+
 // The last argument is the signature, which the caller checks.
 pub fn parse_quote(arguments: [[u8]], currencies: Currencies) -> Quote fails Refusal {
   if arguments.size != 10 { fail :bad_request }
@@ -130,6 +145,13 @@ pub fn offer_fields(order: Order, offer: Offer) -> Text {
   var chain = name_of(order.from)
   for leg in offer.legs { chain.add(",{name_of(leg.to)}") }
   "send={offer.sent} receive={offer.received} chain={chain} expires={offer.expires_at.ms()}"
+}
+
+pub fn receipt_fields(receipt: Receipt) -> Text {
+  chain = receipt.currencies.map(name_of).join(",")
+  amounts = receipt.amounts.map(amount => "{amount}").join(",")
+  fees = receipt.fees.map(fee => "{fee}").join(",")
+  "chain={chain} amounts={amounts} fees={fees}"
 }
 
 pub fn is_private(sender: addr.Addr?) -> Bool {

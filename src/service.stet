@@ -78,8 +78,9 @@ fn Service.run(edit self, request: Request, datagram: [u8], now: Now, is_private
     :quote => @publish(request.arguments, datagram, now)
     :send => @price(request.arguments, now, amount => :send(amount))
     :deliver => @price(request.arguments, now, amount => :deliver(amount))
-    :hold if not is_private => fail :not_private
+    :hold | :accept if not is_private => fail :not_private
     :hold => @hold(request.arguments, now)
+    :accept => @accept(request.arguments, now)
   }
 }
 
@@ -121,8 +122,20 @@ fn Service.hold(edit self, arguments: [[u8]], now: Now) -> Text fails Refusal {
   protocol.offer_fields(order, offer)
 }
 
+fn Service.accept(edit self, arguments: [[u8]], now: Now) -> Text fails Refusal {
+  (name, sent, received) = protocol.parse_acceptance(arguments)
+  receipt = @holds.accept(name, sent, received, @book, now) catch reason {
+    fail refusal_for(reason)
+  }
+
+  protocol.receipt_fields(receipt)
+}
+
 table refusal_for(reason: HoldRefusal) -> Refusal {
   :name_taken                      => :name_taken
+  :unknown_hold                    => :unknown_hold
+  :wrong_amounts                   => :wrong_amounts
+  :ended(:accepted)                => :accepted
   :ended(:expired)                 => :expired
   :ended(:withdrawn)               => :withdrawn
   :no_offer(:no_chain)             => :no_chain
@@ -156,7 +169,7 @@ fn Service.order_in(self, request: Request) -> Order? {
     match request.verb {
       :send => protocol.parse_order(request.arguments, @currencies, amount => :send(amount))
       :deliver => protocol.parse_order(request.arguments, @currencies, amount => :deliver(amount))
-      :currency | :quote | :hold => return none
+      :currency | :quote | :hold | :accept => return none
     }
   } catch _ {
     return none
