@@ -73,3 +73,15 @@ pub fn expiry(legs: [Leg]) -> Moment {
   for leg in legs { earliest = min(earliest, leg.expiry.at) }
   earliest
 }
+
+// When the first of the legs runs out on the steady clock. If the wall clock was set between their
+// arrivals, that may be a different leg.
+pub fn deadline(legs: [Leg]) -> MonotonicTime {
+  require not legs.is_empty()
+  claim every leg in legs { result <= leg.expiry.deadline }
+  claim any leg in legs { result == leg.expiry.deadline }
+
+  var earliest = legs[0].expiry.deadline
+  for leg in legs { earliest = min(earliest, leg.expiry.deadline) }
+  earliest
+}

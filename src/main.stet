@@ -14,6 +14,7 @@ import ./book { Book, MaxAge }
 import ./currency { Currencies, Places }
 import ./expiry { Now }
 import ./feed { FeedKey }
+import ./holds { MaxHolds }
 import ./pricing
 import ./protocol
 import ./service { Service }
@@ -21,9 +22,10 @@ import ./service { Service }
 // Converts money through chains of fresh exchange quotes, over UDP. Set FEED_KEY to the key that
 // signs the quotes.
 data Options is cli.Cli {
-  listen: net.Address,    // where requests arrive
-  currencies: cli.File,   // a JSON object that gives each currency's decimal places
-  max_age: MaxAge = 60s,  // how long after it was made a quote may be used
+  listen: net.Address,            // where requests arrive
+  currencies: cli.File,           // a JSON object that gives each currency's decimal places
+  max_age: MaxAge = 60s,          // how long after it was made a quote may be used
+  max_holds: MaxHolds = 100_000,  // how many holds may be remembered at once
 }
 
 // Every price comes from a book that has the operator's maximum age.
@@ -33,10 +35,10 @@ claim before pricing.best_offer(quotes, _, _) {
 
 // Every quote is judged by a start that was read from the steady clock once the port was ours.
 claim before Book.publish(quotes, _, _) {
-  last Service.new(_, _, _, started) returned _ and quotes.started == started
+  last Service.new(_, _, _, started, _) returned _ and quotes.started == started
 }
 
-claim before Service.new(_, _, _, started) {
+claim before Service.new(_, _, _, started, _) {
   last Clock.monotonic returned steady
     and started == steady
     and net.listen_udp returned _
@@ -121,7 +123,8 @@ fn main() -> u8 {
 
   // The start comes after the port is ours, since an earlier run may have been taking quotes until
   // then, and before the feed is told that it can send.
-  service = Service(currencies, feed_key, options.max_age, started: Clock.monotonic())
+  started = Clock.monotonic()
+  service = Service(currencies, feed_key, options.max_age, started, options.max_holds)
   Console.line("listening on {options.listen}")
   was_told_to_stop =
     tasks.cancel_when(() => serve(socket, service), () => { _ = Signal.wait_for_term() })

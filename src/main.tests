@@ -454,6 +454,29 @@ test "setting the clock only ends a hold for good if a reply says that it has ex
   })
 }
 
+test "a hold counts toward the limit until it's forgotten, and a restart forgets it" {
+  with_server(flags: ["--max-holds", "2"], () => {
+    quoted_at = Clock.now()
+    answer = hold_euros_twice()
+    expect ask("HOLD a h3 SEND 10000 EUR USD 0") == "ERR a too_many_holds\n"
+    expect ask("HOLD a h3 SEND 10000 EUR GBP 0") == "ERR a no_chain\n"
+    expect ask("ACCEPT c h1 10000 10800") == euro_receipt
+    expect ask("HOLD a h3 SEND 10000 EUR USD 0") == "ERR a too_many_holds\n"
+    expect ask("HOLD a h2 SEND 10000 EUR USD 0") == answer
+
+    wait(quoted_at + 329s - Clock.now())
+    expect ask("ACCEPT c h1 10000 10800") == euro_receipt
+    wait(2s)
+    expect ask("ACCEPT c h1 10000 10800") == "ERR c unknown_hold\n"
+    _ = publish("EUR USD 1.08 1.09 0 0 0")
+    expect ask("HOLD a h3 SEND 10000 EUR USD 0").starts_with("OK a send=10000 receive=10800 ")
+
+    kill()
+    start([])
+    expect ask("ACCEPT c h3 10000 10800") == "ERR c unknown_hold\n"
+  })
+}
+
 test "when clients accept a hold just as the feed withdraws it, they're all told one ending" {
   with_server(() => {
     _ = hold_euros_twice()
@@ -541,7 +564,7 @@ fn ask_from(address: Str, datagram: Str) -> Text {
 fn while_serving(clients: fn()) {
   currencies = Currencies(Map.of_pairs([("EUR", 2), ("USD", 2)]))
   key = FeedKey.of(feed_key) else panic("it's long enough")
-  service = Service(currencies, key, 60s, started: Clock.monotonic())
+  service = Service(currencies, key, 60s, started: Clock.monotonic(), max_holds: 10)
   socket = net.listen_udp("127.0.0.1", 8090)
   tasks.cancel_when(clients, () => { expect serve(socket, service) })
 }
@@ -684,6 +707,10 @@ test "a key that isn't text needs 16 bytes too" {
 
 test "a maximum age of nothing stops the server from starting" {
   expect exit_code(flags: "--max-age 0s") == 2
+}
+
+test "a limit of no holds stops the server from starting" {
+  expect exit_code(flags: "--max-holds {each("0", "-1", "many")}") == 2
 }
 
 test "a bad list of currencies stops the server from starting" {

@@ -44,6 +44,7 @@ pub type Refusal =
   | not_private
   | bad_name
   | name_taken
+  | too_many_holds
   | unknown_hold
   | wrong_amounts
   | accepted

@@ -4,7 +4,7 @@ import ./currency { Currencies }
 import ./expiry { Now }
 import ./feed { FeedKey }
 import ./exchange { Amount }
-import ./holds { HoldRefusal, Holds }
+import ./holds { HoldRefusal, Holds, MaxHolds }
 import ./pricing { Goal, Order }
 import ./protocol { Refusal, Request }
 
@@ -21,12 +21,13 @@ pub fn Service.new(
   take feed_key: FeedKey,
   max_age: MaxAge,
   started: MonotonicTime,
+  max_holds: MaxHolds,
 ) -> Service {
   claim result.book.max_age == max_age
     and result.book.started == started
     and result.book.legs.is_empty()
 
-  Service { currencies, feed_key, book: Book(max_age, started), holds: Holds() }
+  Service { currencies, feed_key, book: Book(max_age, started), holds: Holds(max_holds) }
 }
 
 // Returns none if the datagram isn't a request, or if not even a refusal fits in `max_size`.
@@ -133,6 +134,7 @@ fn Service.accept(edit self, arguments: [[u8]], now: Now) -> Text fails Refusal 
 
 table refusal_for(reason: HoldRefusal) -> Refusal {
   :name_taken                      => :name_taken
+  :too_many_holds                  => :too_many_holds
   :unknown_hold                    => :unknown_hold
   :wrong_amounts                   => :wrong_amounts
   :ended(:accepted)                => :accepted

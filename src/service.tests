@@ -7,6 +7,7 @@ import sha256
 
 const key = "a key for the tests only"
 const max_age_ms = 20_000
+const max_holds = 4
 
 table Money | code: Str | places: Int {
   usd       | "USD"     | 2
@@ -193,7 +194,7 @@ fn new_service() -> Service {
   currencies =
     Currencies(Map.of(Money.all, money => (Text(money.code), currency.Places(money.places))))
   feed_key = FeedKey.of(key) else panic("it's long enough")
-  Service(currencies, feed_key, max_age_ms * 1ms, started: Clock.monotonic())
+  Service(currencies, feed_key, max_age_ms * 1ms, started: Clock.monotonic(), max_holds: max_holds)
 }
 
 fn Service.ask(edit self, datagram: [u8], wall_ms: Int, elapsed_ms: Int = 0) -> Text {
