@@ -40,8 +40,27 @@ fn Terms.ask(self) -> Int { max(@rates.0, @rates.1) }
 type PauseMs = Int where 0 <= it <= 4_000
 type JumpMs = Int where -30_000 <= it <= 30_000
 
-// `resend` repeats an earlier datagram, and `set_clock` moves the wall clock alone.
-type Step = publish(Terms) | resend(u8) | wait(PauseMs) | set_clock(JumpMs)
+type Name = Int where 0 <= it < 6
+
+data HoldTerms { is_send: Bool, amount: Amount, from: Money, to: Money, min_ms: u16 }
+
+fn HoldTerms.verb(self) -> Str {
+  if @is_send { "SEND" } else { "DELIVER" }
+}
+
+// `resend` repeats an earlier quote, and `set_clock` moves the wall clock alone. `hold_again` and
+// `accept` use the terms and the amounts of the name's hold, if it has one. After `idle`, the holds
+// are all within seconds of being forgotten.
+type Step =
+  | publish(Terms)
+  | resend(u8)
+  | wait(PauseMs)
+  | set_clock(JumpMs)
+  | hold(Name, HoldTerms)
+  | hold_again(Name)
+  | accept(Name)
+  | accept_other_amounts(Name)
+  | idle
 
 data Published { terms: Terms, quoted_ms: Int }
 
@@ -72,8 +91,21 @@ fn Terms.is_reversible(self) -> Bool {
 // how far the clock has been set back since each quote arrived.
 data Accepted { quote: Published, expires_ms: Int, left_ms: Int, behind_ms: Int = 0 }
 
+// `quotes` are positions in the model's list. Where the server compares dates, the model marks a
+// hold as the withdrawal arrives.
+data Held {
+  terms: HoldTerms,
+  quotes: List<Int>,
+  amounts: (Int, Int),
+  answer: Text,
+  receipt: Text,
+  is_withdrawn: Bool = false,
+  told: Text? = none,
+}
+
 data Model {
   accepted: List<Accepted> = [],
+  holds: Map<Int, Held> = Map(),
   wall_ms: Int = 1_800_000_000_000,
   elapsed_ms: Int,  // since the server started
 }
@@ -82,6 +114,7 @@ fn Model.wait(edit self, ms: Int) {
   @wall_ms += ms
   @elapsed_ms += ms
   for edit held in @accepted { held.left_ms -= ms }
+  @holds.retain((_, hold) => hold.quotes.all(at => @accepted[at].left_ms > -300_000))
 }
 
 fn Model.set_clock(edit self, ms: Int) {
@@ -89,14 +122,33 @@ fn Model.set_clock(edit self, ms: Int) {
   for edit held in @accepted { held.behind_ms -= ms }
 }
 
+fn Accepted.joins(self, a: Money, b: Money) -> Bool {
+  [(a, b), (b, a)].has((@quote.terms.base, @quote.terms.counter))
+}
+
+fn Accepted.is_usable(self, wall_ms: Int) -> Bool {
+  @left_ms > 0 and @expires_ms > wall_ms and @behind_ms <= 2_000
+}
+
 fn Model.latest(self, a: Money, b: Money) -> Accepted? {
-  @accepted.last_where(
-    held => [(a, b), (b, a)].has((held.quote.terms.base, held.quote.terms.counter))
-  )
+  @accepted.last_where(held => held.joins(a, b))
 }
 
 // Returns the reply to the feed.
 fn Model.publish(edit self, quote: Published) -> Text {
+  reply = @take_quote(quote)
+  if reply.starts_with("OK") and quote.terms.lifetime_ms == 0 {
+    for _, edit hold in @holds {
+      if hold.quotes.any(at => @accepted[at].joins(quote.terms.base, quote.terms.counter)) {
+        hold.is_withdrawn = true
+      }
+    }
+  }
+
+  reply
+}
+
+fn Model.take_quote(edit self, quote: Published) -> Text {
   if quote.terms.base == quote.terms.counter { return "ERR q same_currency\n" }
   if quote.quoted_ms < @wall_ms - @elapsed_ms { return "ERR q before_start\n" }
   if quote.quoted_ms > @wall_ms + 2_000 { return "ERR q dated_in_future\n" }
@@ -116,7 +168,7 @@ fn Model.expiry(self, route: [Money]) -> Int? {
   var earliest = Int.max_value()
   for i in 1..route.size {
     held = try @latest(route[i - 1], route[i])
-    if held.left_ms <= 0 or held.expires_ms <= @wall_ms or held.behind_ms > 2_000 { return none }
+    if not held.is_usable(@wall_ms) { return none }
     earliest = min(earliest, held.expires_ms)
   }
 
@@ -190,6 +242,76 @@ fn Model.reply(self, verb: Str, amount: Int, from: Money, to: Money) -> Text {
   "OK a send={best.0} receive={-best.1} chain={best.4} expires={-best.2}\n"
 }
 
+// The same market, but with only the quotes that have this long left on both clocks.
+fn Model.lasting(self, min_ms: Int) -> Model {
+  accepted = @accepted.filter(held => {
+    @latest(held.quote.terms.base, held.quote.terms.counter) == held
+      and held.left_ms >= min_ms
+      and held.expires_ms - @wall_ms >= min_ms
+  })
+
+  Model { ..self, accepted }
+}
+
+fn field(reply: Str, name: Str) -> Str {
+  reply.words().filter_map(word => word.strip_prefix("{name}="))[0]
+}
+
+fn Model.new_hold(self, terms: HoldTerms, answer: Str) -> Held {
+  chain = field(answer, "chain")
+  route = chain.split(',').filter_map(code => Money.from_name(code.lower_ascii()))
+  sent = field(answer, "send").to_int() else panic("it's a number")
+  amounts = List.filled_by(route.size, i => Int(@convert(route[..i + 1], sent)))
+  var quotes = List<Int>(), fees = List<Text>()
+  for i in 0..route.size - 1 {
+    at = @accepted.find_last_where(held => held.joins(route[i], route[i + 1]))
+      else panic("the route is fresh")
+    quoted = @accepted[at].quote.terms
+    percentage = amounts[i] - i128(amounts[i]) * (10_000 - quoted.fee_bps) / 10_000
+    fixed_fee = if route[i] == quoted.base { quoted.base_fee } else { quoted.counter_fee }
+    quotes.push(at)
+    fees.push("{percentage + fixed_fee}")
+  }
+
+  listed = amounts.map(amount => "{amount}").join(",")
+  receipt = "OK a chain={chain} amounts={listed} fees={fees.join(",")}\n"
+  Held { terms, quotes, amounts: (sent, amounts[route.size - 1]), answer, receipt }
+}
+
+// Returns how the hold ended, if it has, which is then final.
+fn Model.tell_ending(edit self, name: Name) -> Text? {
+  edit hold = @holds[name]
+  if hold.told is none {
+    if hold.is_withdrawn { hold.told = "withdrawn" }
+    if hold.quotes.any(at => not @accepted[at].is_usable(@wall_ms)) { hold.told = "expired" }
+  }
+
+  hold.told
+}
+
+fn Model.hold(edit self, name: Name, terms: HoldTerms) -> Text {
+  if terms.from == terms.to { return "ERR a same_currency\n" }
+  if @holds.has(name) {
+    if @holds[name].terms != terms { return "ERR a name_taken\n" }
+    ending = @tell_ending(name) else return @holds[name].answer
+    return "ERR a {ending}\n"
+  }
+
+  answer = @lasting(terms.min_ms).reply(terms.verb(), terms.amount, terms.from, terms.to)
+  if answer.starts_with("ERR") { return answer }
+  if @holds.size == max_holds { return "ERR a too_many_holds\n" }
+  @holds[name] = @new_hold(terms, answer)
+  answer
+}
+
+fn Model.accept(edit self, name: Name, amounts: (Int, Int)) -> Text {
+  if not @holds.has(name) { return "ERR a unknown_hold\n" }
+  if @holds[name].amounts != amounts { return "ERR a wrong_amounts\n" }
+  if @tell_ending(name) is some(ending) and ending != "accepted" { return "ERR a {ending}\n" }
+  @holds[name].told = "accepted"
+  @holds[name].receipt
+}
+
 fn new_service() -> Service {
   currencies =
     Currencies(Map.of(Money.all, money => (Text(money.code), currency.Places(money.places))))
@@ -218,6 +340,25 @@ fn Published.datagram(self) -> Text {
   signed("QUOTE q {terms.base.code} {terms.counter.code} {rates} {fees} {times}")
 }
 
+// Gives both the same `HOLD`, and returns the reply that they agree on.
+fn compare_hold(edit service: Service, edit model: Model, name: Name, terms: HoldTerms) -> Text {
+  order = "{terms.verb()} {terms.amount} {terms.from.code} {terms.to.code}"
+  reply = service.ask("HOLD a h{name} {order} {terms.min_ms}", model.wall_ms, model.elapsed_ms)
+  expect reply == model.hold(name, terms)
+  reply
+}
+
+fn compare_accept(
+  edit service: Service,
+  edit model: Model,
+  name: Name,
+  amounts: (Int, Int),
+) -> Text {
+  reply = service.ask("ACCEPT a h{name} {amounts.0} {amounts.1}", model.wall_ms, model.elapsed_ms)
+  expect reply == model.accept(name, amounts)
+  reply
+}
+
 // Takes the steps, asks for a price between every two currencies, and returns all the replies.
 // The server has been running for `elapsed_ms` before the first step.
 fn compare_with_model(steps: [Step], amount: Amount, elapsed_ms: Int = 60_000) -> List<Text> {
@@ -234,6 +375,28 @@ fn compare_with_model(steps: [Step], amount: Amount, elapsed_ms: Int = 60_000) -
       }
       :set_clock(ms) => {
         model.set_clock(ms)
+        continue
+      }
+      :idle => {
+        model.wait(300_000)
+        continue
+      }
+      :hold(name, terms) => {
+        replies.push(compare_hold(edit service, edit model, name, terms))
+        continue
+      }
+      :hold_again(name) => {
+        terms = model.holds.get(name)?.terms else continue
+        replies.push(compare_hold(edit service, edit model, name, terms))
+        continue
+      }
+      :accept(name) => {
+        amounts = model.holds.get(name)?.amounts else (1, 1)
+        replies.push(compare_accept(edit service, edit model, name, amounts))
+        continue
+      }
+      :accept_other_amounts(name) => {
+        replies.push(compare_accept(edit service, edit model, name, (1, 1)))
         continue
       }
     }
@@ -350,6 +513,66 @@ test "replies agree with the model when quotes clash, chains tie and the clock i
   expect replies.count(reply => reply == "ERR q before_start\n") > 500
   for start in ["OK q", "ERR q superseded", "ERR q dated_in_future", "OK a", "ERR a no_chain"] {
     expect replies.count(reply => reply.starts_with(start)) > 1_000
+  }
+}
+
+fn hold_terms(edit rng: random.Rng, amount: Amount, currency_count: Int) -> HoldTerms {
+  HoldTerms {
+    is_send: rng.below(2) == 0,
+    amount,
+    from: Money.all[rng.below(currency_count)],
+    to: Money.all[rng.below(currency_count)],
+    min_ms: u16(5_000 * rng.below(3)),
+  }
+}
+
+fn step_with_holds(edit rng: random.Rng) -> Step {
+  name = Name(rng.below(6))
+  match rng.below(100) {
+    0..=19 => :hold(name, hold_terms(edit rng, if rng.below(8) == 0 { 1 } else { 100 }, 4))
+    20..=31 => :hold_again(name)
+    32..=37 => :accept(name)
+    38..=39 => :accept_other_amounts(name)
+    40 => :idle
+    else => coarse_step(edit rng)
+  }
+}
+
+test "holds agree with the model as quotes are replaced or withdrawn, and the clock is set" {
+  var rng = random.new(4), replies = List<Text>()
+  for _ in 0..200 {
+    steps = List.filled_by(300, _ => step_with_holds(edit rng))
+    replies.append(compare_with_model(steps, 100))
+  }
+
+  expect replies.count(reply => reply.starts_with("OK a chain=")) > 100
+  for reason in [
+    "accepted", "expired", "withdrawn", "name_taken", "too_many_holds", "unknown_hold",
+    "wrong_amounts",
+  ] {
+    expect replies.count(reply => reply == "ERR a {reason}\n") > 100
+  }
+}
+
+test "receipts agree with the model for amounts of every size, after the market has moved" {
+  var rng = random.new(5), receipts = List<Text>()
+  for _ in 0..100 {
+    var steps = List.filled_by(20, _ => Step.publish(ordinary_terms(edit rng)))
+    for name in 0..max_holds {
+      steps.push(:hold(name, hold_terms(edit rng, any_magnitude(edit rng), Money.all.size)))
+    }
+
+    steps.append(List.filled_by(20, _ => Step.publish(Terms {
+      ..ordinary_terms(edit rng),
+      age_ms: 0,
+    })))
+
+    for name in 0..max_holds { steps.push(:accept(name)) }
+    receipts.append(compare_with_model(steps, 100).filter(reply => reply.contains("fees=")))
+  }
+
+  for legs in 1..=3 {
+    expect receipts.count(receipt => field(receipt, "chain").count(",") == legs) > 20
   }
 }
 
