@@ -1,6 +1,6 @@
 // Tries the built server on real sockets, with about as many currencies as the world has and a
-// quote for every pair of them, and then restarts it. The runner gives the program's path in
-// PROGRAM and a free port in PORT.
+// quote for every pair of them, and then restarts it and makes as many holds as it allows. The
+// runner gives the program's path in PROGRAM and a free port in PORT.
 import codec
 import exec
 import io
@@ -11,6 +11,7 @@ import tasks
 import unix
 
 const currency_count = 180
+const max_holds = 100_000
 const feed_key = "a key for this script only"
 
 // AAA, AAB and so on.
@@ -34,8 +35,8 @@ fn check(socket: net.Socket, request: Str, expected: Str) {
   if reply != expected { panic("{request} got {reply}") }
 }
 
-fn quote_datagram(terms: Str, quoted_at: Moment) -> Text {
-  message = "QUOTE q {terms} 0 0 0 {quoted_at.ms()} {(quoted_at + 1h).ms()}"
+fn quote_datagram(terms: Str, quoted_at: Moment, lifetime: Duration = 1h) -> Text {
+  message = "QUOTE q {terms} 0 0 0 {quoted_at.ms()} {(quoted_at + lifetime).ms()}"
   "{message} {codec.hex(sha256.hmac(feed_key, message).to_send())}"
 }
 
@@ -51,6 +52,37 @@ fn publish_every_pair(feed: net.Socket, now: Moment) -> Int {
   }
 
   expires
+}
+
+fn hold_name(index: Int) -> Text { "{index}".pad_end(64, '-') }
+
+// Several clients at once make as many holds as there's room for, each with three quotes.
+fn fill_with_holds(port: net.Port, quoted_at: Moment) {
+  feed = connect(port)
+  expires = (quoted_at + 1h).ms()
+  for pair in ["AAA AAB", "AAB AAC", "AAC AAD"] {
+    check(feed, quote_datagram("{pair} 1 1", quoted_at), "OK q expires={expires}\n")
+  }
+
+  began = Clock.monotonic()
+  answer = "OK a send=100 receive=100 chain=AAA,AAB,AAC,AAD expires={expires}\n"
+  _ = tasks.map_index(8, client => {
+    socket = connect(port)
+    for index in client..max_holds by 8 {
+      check(socket, "HOLD a {hold_name(index)} SEND 100 AAA AAD 0", answer)
+    }
+  })
+
+  Console.print("{max_holds} holds took {Clock.monotonic() - began}")
+  check(feed, "HOLD a {hold_name(max_holds)} SEND 100 AAA AAD 0", "ERR a too_many_holds\n")
+  check(feed, "SEND a 100 AAA AAD", answer)
+
+  receipt = "OK a chain=AAA,AAB,AAC,AAD amounts=100,100,100,100 fees=0,0,0\n"
+  check(feed, "ACCEPT a {hold_name(0)} 100 100", receipt)
+  now = Clock.now()
+  check(feed, quote_datagram("AAB AAC 1 1", now, lifetime: 0s), "OK q expires={now.ms()}\n")
+  check(feed, "ACCEPT a {hold_name(0)} 100 100", receipt)
+  check(feed, "ACCEPT a {hold_name(max_holds - 1)} 100 100", "ERR a withdrawn\n")
 }
 
 // Returns once the server says that it's listening.
@@ -98,6 +130,21 @@ fn main() {
 
   Console.print("80 prices took {Clock.monotonic() - began}")
 
+  // The largest hold is accepted.
+  customer = connect(port)
+  most = 1_000_000_000_000_000_000
+  check(
+    customer,
+    "HOLD a {hold_name(0)} DELIVER {most} AAA AAD 60000".pad_end(1200),
+    "OK a send={most} receive={most} chain=AAA,AAB,AAC,AAD expires={expires}\n",
+  )
+  accept = "ACCEPT a {hold_name(0)} {most} {most}".pad_end(1200)
+  check(
+    customer,
+    accept,
+    "OK a chain=AAA,AAB,AAC,AAD amounts={most},{most},{most},{most} fees=0,0,0\n",
+  )
+
   // The server has to stop when it's told to, even while requests arrive faster than it can answer.
   flooder = connect(port)
   stopped = tasks.cancel_when(
@@ -122,5 +169,8 @@ fn main() {
   check(feed, quote_datagram("AAA AAB 1 1", quoted_at), "ERR q before_start\n")
   check(feed, "SEND a 100 AAA AAB", "ERR a no_chain\n")
   check(feed, quote_datagram("AAA AAB 1 1", now), "OK q expires={(now + 1h).ms()}\n")
+  check(feed, accept, "ERR a unknown_hold\n")
+
+  fill_with_holds(port, now)
   _ = exec.stop(restarted, :term, 10s)
 }
