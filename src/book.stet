@@ -44,6 +44,12 @@ pub type Book {
       and (back.quoted_at, back.expiry) == (leg.quoted_at, leg.expiry)
   }
 
+  // A pair's current quote only counts as withdrawn if it's the withdrawal itself.
+  claim every key, date in @withdrawals { @legs.get(key) is some(leg) and date <= leg.quoted_at }
+  claim every key, leg in @legs {
+    (@withdrawals.get(key) == leg.quoted_at) == (leg.lifetime == 0s)
+  }
+
   claim every method { @follows(old self) }
 
 pub type Rejection = before_start | dated_in_future | superseded
@@ -63,6 +69,11 @@ pub spec fn Book.follows(self, earlier: Book) -> Bool {
 // then. A pair's dates only go up, so they give the order in which its quotes were accepted.
 pub fn Book.has_withdrawn(self, leg: Leg) -> Bool {
   @withdrawals.get((leg.from, leg.to)) is some(date) and date >= leg.quoted_at
+}
+
+// This leg is its pair's current one, or is older.
+pub spec fn Book.has_reached(self, leg: Leg) -> Bool {
+  @legs.get((leg.from, leg.to)) is some(current) and current.quoted_at >= leg.quoted_at
 }
 
 pub fn Book.fresh_leg(self, from: Code, to: Code, now: Now, min_left: Duration = 0s) -> read Leg? {
@@ -119,6 +130,17 @@ pub fn Book.publish(edit self, quote: Quote, now: Now) -> Moment fails Rejection
   claim every key, leg in @legs {
     (old @legs).get(key) == leg
       or (leg.expiry.at <= now.wall + allowed and leg.expiry.deadline <= now.steady + allowed)
+  }
+
+  // A withdrawal that gets through covers all of its pair's quotes so far. Nothing else withdraws a
+  // quote, and nothing undoes a withdrawal.
+  spec pair = (quote.base.code, quote.counter.code)
+  claim every leg: Leg {
+    if (old self).has_reached(leg) {
+      is_for_pair = (leg.from, leg.to) == pair or (leg.to, leg.from) == pair
+      withdraws = succeeds and quote.expires_at == quote.quoted_at and is_for_pair
+      @has_withdrawn(leg) == ((old self).has_withdrawn(leg) or withdraws)
+    }
   }
 
   // Other pairs are left alone.

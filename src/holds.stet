@@ -1,9 +1,9 @@
 // The prices that are being held, by name, and how each hold ended.
-import ./book { Book }
+import ./book { Book, Leg }
 import ./chain
 import ./exchange { Amount }
 import ./expiry { Now }
-import ./pricing { NoOffer, Offer, Order }
+import ./pricing { NoOffer, Offer, Order, best_offer }
 import ./receipt { Receipt }
 
 // How long a hold is remembered after its first quote runs out.
@@ -24,7 +24,8 @@ fn is_free_sooner(a: Place, b: Place) -> Bool { a.free_at < b.free_at }
 
 // A forgotten hold stays in `by_name` until a new one takes its place or its name. So no request
 // has to clear away more than one, however many are forgotten at once.
-pub type Holds { max_holds: MaxHolds, by_name: Map<Text, Hold>, places: Heap<Place> }
+pub type Holds { pub readonly max_holds: MaxHolds, by_name: Map<Text, Hold>, places: Heap<Place> }
+  claim every _, hold in @by_name { hold.offer.is_honest(hold.order.goal) }
 
 pub type HoldRefusal =
   | name_taken
@@ -35,6 +36,8 @@ pub type HoldRefusal =
   | no_offer(NoOffer)
 
 pub fn Holds.new(max_holds: MaxHolds) -> Holds {
+  claim result.max_holds == max_holds and result.by_name.is_empty()
+
   Holds { max_holds, by_name: Map(), places: Heap.of([], is_free_sooner) }
 }
 
@@ -43,6 +46,48 @@ fn Hold.is_remembered(self, now: Now) -> Bool { now.steady < @forgotten_at }
 // Holds the best offer under this name, or repeats the one that's held already.
 pub fn Holds.hold(edit self, name: Str, order: Order, book: Book, now: Now) -> Offer
     fails HoldRefusal {
+  claim @follows(old self, now) and @differs_only_in(name, old self, now)
+  claim if (old self).is_from(book) { @is_from(book) }
+
+  // A new hold gets the best offer if there's room, and is remembered until five minutes after its
+  // first quote runs out. A refused one keeps nothing.
+  claim if (old self).find(name, now) is none {
+    if best_offer(book, order, now) returns best {
+      if succeeds {
+        result == best
+          and @find(name, now) is some(made)
+          and (made.order, made.offer) == (order, best)
+          and made.ending is none
+          and (every leg in best.legs { made.forgotten_at <= leg.expiry.deadline + 5m })
+          and (any leg in best.legs { made.forgotten_at == leg.expiry.deadline + 5m })
+      } else {
+        fails :too_many_holds and @find(name, now) is none
+      }
+    } else {
+      fails :no_offer(_) and identical(self, old self)
+    }
+  }
+
+  // A repeat gets the same offer while the hold is open, and then its ending, which is recorded.
+  claim if (old self).find(name, now) is some(before) {
+    if before.order != order {
+      fails :name_taken and @find(name, now) == before
+    } else if before.ending_at(book, now) is some(ending) {
+      fails :ended(told) and told == ending and @find(name, now) == Hold { ..before, ending }
+    } else {
+      succeeds and result == before.offer and @find(name, now) == before
+    }
+  }
+
+  // Even a repeat never shows a price from an expired quote, or promises over two seconds too long.
+  claim if succeeds {
+    result.is_honest(order.goal) and every leg in result.legs {
+      now.wall < leg.expiry.at
+        and now.steady < leg.expiry.deadline
+        and result.expires_at - now.wall <= (leg.expiry.deadline - now.steady) + 2s
+    }
+  }
+
   if edit @by_name.get(name) is some(held) and held.is_remembered(now) {
     if held.order != order { fail :name_taken }
     held.ending = held.ending else lapse(held.offer, book, now)
@@ -50,7 +95,7 @@ pub fn Holds.hold(edit self, name: Str, order: Order, book: Book, now: Now) -> O
     return held.offer
   }
 
-  offer = pricing.best_offer(book, order, now) catch reason { fail :no_offer(reason) }
+  offer = best_offer(book, order, now) catch reason { fail :no_offer(reason) }
   @free_a_place(now)
   if @places.size >= @max_holds { fail :too_many_holds }
 
@@ -81,6 +126,38 @@ pub fn Holds.accept(
   book: Book,
   now: Now,
 ) -> Receipt fails HoldRefusal {
+  claim @follows(old self, now) and @differs_only_in(name, old self, now)
+  claim if (old self).is_from(book) { @is_from(book) }
+
+  // The reply tells the hold's ending, which is `accepted` if it was open, and that's recorded.
+  claim if (old self).find(name, now) is some(before) {
+    ending = before.ending_at(book, now) else :accepted
+    if (sent, received) != (before.offer.sent, before.offer.received) {
+      fails :wrong_amounts and @find(name, now) == before
+    } else {
+      @find(name, now) == Hold { ..before, ending }
+        and if ending is :accepted {
+          succeeds and result.is_for(before.offer)
+        } else {
+          fails :ended(told) and told == ending
+        }
+    }
+  } else {
+    fails :unknown_hold and @find(name, now) is none
+  }
+
+  // The customer pays and gets just what they saw.
+  claim if succeeds {
+    result.amounts.first() == sent and result.amounts.last() == received
+  }
+
+  // The first receipt is never for a quote that has run out or been withdrawn.
+  claim if succeeds and (old self).find(name, now) is some(before) and before.ending != :accepted {
+    every leg in before.offer.legs {
+      now.wall < leg.expiry.at and now.steady < leg.expiry.deadline and not book.has_withdrawn(leg)
+    }
+  }
+
   edit held = @by_name.get(name) else fail :unknown_hold
   if not held.is_remembered(now) { fail :unknown_hold }
   if (sent, received) != (held.offer.sent, held.offer.received) { fail :wrong_amounts }
@@ -94,4 +171,49 @@ pub fn Holds.accept(
 fn lapse(offer: Offer, book: Book, now: Now) -> Ending? {
   if not offer.legs.all(leg => leg.expiry.is_fresh(now)) { return :expired }
   if offer.legs.any(leg => book.has_withdrawn(leg)) { :withdrawn } else { none }
+}
+
+// The rest is only for claims.
+
+// The hold that's remembered under this name.
+pub spec fn Holds.find(self, name: Str, now: Now) -> Hold? {
+  hold = try @by_name.get(name)
+  if now.steady < hold.forgotten_at { hold } else { none }
+}
+
+// How the hold has ended, or none if it's open.
+spec fn Hold.ending_at(self, book: Book, now: Now) -> Ending? {
+  if @ending is not none { return @ending }
+  if any leg in @offer.legs { not leg.expiry.is_fresh(now) } { return :expired }
+  if any leg in @offer.legs { book.has_withdrawn(leg) } { return :withdrawn }
+  none
+}
+
+// No hold has been dropped before its time since `earlier`, and none has changed, except by getting
+// its first ending.
+pub spec fn Holds.follows(self, earlier: Holds, now: Now) -> Bool {
+  @max_holds == earlier.max_holds and every name, before in earlier.by_name {
+    if now.steady < before.forgotten_at {
+      @by_name.get(name) is some(after)
+        and (after == before or Hold { ..after, ending: none } == before)
+    }
+  }
+}
+
+spec fn Holds.differs_only_in(self, name: Str, earlier: Holds, now: Now) -> Bool {
+  every other: Text {
+    other == name or @find(other, now) == earlier.find(other, now)
+  }
+}
+
+// Whether any hold, even a forgotten one, has this leg.
+pub spec fn Holds.has_leg(self, leg: Leg) -> Bool {
+  any _, hold in @by_name { hold.offer.legs.has(leg) }
+}
+
+// No hold has a quote that's newer than the book's.
+pub spec fn Holds.is_from(self, book: Book) -> Bool {
+  every _, hold in @by_name {
+    every leg in hold.offer.legs { book.has_reached(leg) }
+  }
 }

@@ -14,7 +14,7 @@ import ./book { Book, MaxAge }
 import ./currency { Currencies, Places }
 import ./expiry { Now }
 import ./feed { FeedKey }
-import ./holds { MaxHolds }
+import ./holds { Holds, MaxHolds }
 import ./pricing
 import ./protocol
 import ./service { Service }
@@ -31,6 +31,11 @@ data Options is cli.Cli {
 // Every price comes from a book that has the operator's maximum age.
 claim before pricing.best_offer(quotes, _, _) {
   any cli.read<Options>(_, _, _, _, _) returned options { quotes.max_age == options.max_age }
+}
+
+// Every hold is counted against the operator's limit.
+claim before Holds.hold(held, _, _, _, _) {
+  any cli.read<Options>(_, _, _, _, _) returned options { held.max_holds == options.max_holds }
 }
 
 // Every quote is judged by a start that was read from the steady clock once the port was ours.

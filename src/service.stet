@@ -1,5 +1,5 @@
 // Turns each datagram into its reply. Nothing here waits, or touches the network or the clock.
-import ./book { Book, MaxAge }
+import ./book { Book, Leg, MaxAge }
 import ./currency { Currencies }
 import ./expiry { Now }
 import ./feed { FeedKey }
@@ -12,8 +12,9 @@ pub type Service {
   currencies: Currencies,
   feed_key: FeedKey,
   pub readonly book: Book,
-  holds: Holds,
+  pub readonly holds: Holds,
 }
+  claim @holds.is_from(@book)
   claim every method { @book.follows(old @book) }
 
 pub fn Service.new(
@@ -26,6 +27,7 @@ pub fn Service.new(
   claim result.book.max_age == max_age
     and result.book.started == started
     and result.book.legs.is_empty()
+    and result.holds.max_holds == max_holds
 
   Service { currencies, feed_key, book: Book(max_age, started), holds: Holds(max_holds) }
 }
@@ -58,6 +60,25 @@ pub fn Service.respond(
 
   // A well-formed quote that the feed signed is given to the book, and nothing else changes it.
   claim identical(@book, (old self).book_after(datagram, now))
+
+  // No datagram drops a hold before its time, or changes its price or an ending that it has.
+  claim @holds.follows(old @holds, now)
+
+  // A held quote counts as withdrawn from just when the book takes a withdrawal for its pair.
+  claim every leg: Leg {
+    if (old @holds).has_leg(leg) {
+      @book.has_withdrawn(leg)
+        == ((old @book).has_withdrawn(leg) or (old self).is_withdrawal_of(leg, datagram, now))
+    }
+  }
+
+  // A private sender's well-formed `HOLD` or `ACCEPT` is given to the holds, and gets their answer.
+  // Nothing else changes them.
+  claim if is_private and (old self).outcome_for_holds(datagram, now) is some((after, due)) {
+    identical(@holds, after) and (due.size > max_size or result == due)
+  } else {
+    identical(@holds, old @holds)
+  }
 
   request = try protocol.parse_request(datagram)
   var reply = protocol.ok_reply(
@@ -197,4 +218,40 @@ fn Service.book_after(self, datagram: [u8], now: Now) -> Book {
   }
 
   book
+}
+
+fn Service.is_withdrawal_of(self, leg: Leg, datagram: [u8], now: Now) -> Bool {
+  request = protocol.parse_request(datagram) else return false
+  if request.verb is not :quote or not @feed_key.has_signed(datagram) { return false }
+  quote = protocol.parse_quote(request.arguments, @currencies) catch _ { return false }
+  var book = copy @book
+  _ = book.publish(quote, now) catch _ { return false }
+  pair = (quote.base.code, quote.counter.code)
+  quote.expires_at == quote.quoted_at and ((leg.from, leg.to) == pair or (leg.to, leg.from) == pair)
+}
+
+// The holds after a well-formed `HOLD` or `ACCEPT`, and the reply to it.
+fn Service.outcome_for_holds(self, datagram: [u8], now: Now) -> (Holds, Text)? {
+  request = try protocol.parse_request(datagram)
+  var after = copy @holds
+  fields = {
+    match request.verb {
+      :hold => {
+        (name, order) = protocol.parse_hold(request.arguments, @currencies) catch _ { return none }
+        protocol.offer_fields(order, after.hold(name, order, @book, now))
+      }
+      :accept => {
+        (name, sent, received) = protocol.parse_acceptance(request.arguments) catch _ {
+          return none
+        }
+
+        protocol.receipt_fields(after.accept(name, sent, received, @book, now))
+      }
+      :currency | :quote | :send | :deliver => return none
+    }
+  } catch reason {
+    return (after, protocol.error_reply(request.id, refusal_for(reason)))
+  }
+
+  (after, protocol.ok_reply(request.id, fields))
 }
