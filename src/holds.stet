@@ -24,8 +24,22 @@ fn is_free_sooner(a: Place, b: Place) -> Bool { a.free_at < b.free_at }
 
 // A forgotten hold stays in `by_name` until a new one takes its place or its name. So no request
 // has to clear away more than one, however many are forgotten at once.
-pub type Holds { pub readonly max_holds: MaxHolds, by_name: Map<Text, Hold>, places: Heap<Place> }
+pub type Holds {
+  pub readonly max_holds: MaxHolds,
+  by_name: Map<Text, Hold>,
+  places: Heap<Place>,
+  latest: ProofOnly<MonotonicTime>,  // the latest reading of the steady clock at a change of places
+}
   claim every _, hold in @by_name { hold.offer.is_honest(hold.order.goal) }
+  claim is_heap(@places.items(), is_free_sooner) and @places.size <= @max_holds
+
+  // From now on, there's a place in use for each hold that's remembered, so those are within the
+  // limit.
+  claim every time: MonotonicTime {
+    if time >= @latest {
+      @count_at(time) == @places.items().count(place => time < place.free_at)
+    }
+  }
 
 pub type HoldRefusal =
   | name_taken
@@ -38,7 +52,12 @@ pub type HoldRefusal =
 pub fn Holds.new(max_holds: MaxHolds) -> Holds {
   claim result.max_holds == max_holds and result.by_name.is_empty()
 
-  Holds { max_holds, by_name: Map(), places: Heap.of([], is_free_sooner) }
+  Holds {
+    max_holds,
+    by_name: Map(),
+    places: Heap.of([], is_free_sooner),
+    latest: proof_only(MonotonicTime.distant_past()),
+  }
 }
 
 fn Hold.is_remembered(self, now: Now) -> Bool { now.steady < @forgotten_at }
@@ -67,6 +86,14 @@ pub fn Holds.hold(edit self, name: Str, order: Order, book: Book, now: Now) -> O
       fails :no_offer(_) and identical(self, old self)
     }
   }
+
+  // There's no room just when the most holds are remembered. The steady clock never goes back.
+  claim if now.steady >= old @latest {
+    @count_at(now.steady) <= @max_holds
+      and (not fails :too_many_holds or (old self).count_at(now.steady) == @max_holds)
+  }
+
+  claim @latest <= max(old @latest, now.steady)
 
   // A repeat gets the same offer while the hold is open, and then its ending, which is recorded.
   claim if (old self).find(name, now) is some(before) {
@@ -108,6 +135,10 @@ pub fn Holds.hold(edit self, name: Str, order: Order, book: Book, now: Now) -> O
 // Clears away the place of one forgotten hold, if there is one. Its name may have a new hold by
 // now.
 fn Holds.free_a_place(edit self, now: Now) {
+  claim @follows(old self, now)
+  claim every name, hold in @by_name { (old @by_name).get(name) == hold }
+
+  @latest = proof_only(max(@latest, now.steady))
   place = @places.peek() else return
   if now.steady < place.free_at { return }
   if @by_name.get(place.name) is some(held) and not held.is_remembered(now) {
@@ -128,6 +159,7 @@ pub fn Holds.accept(
 ) -> Receipt fails HoldRefusal {
   claim @follows(old self, now) and @differs_only_in(name, old self, now)
   claim if (old self).is_from(book) { @is_from(book) }
+  claim @latest == old @latest
 
   // The reply tells the hold's ending, which is `accepted` if it was open, and that's recorded.
   claim if (old self).find(name, now) is some(before) {
@@ -179,6 +211,11 @@ fn lapse(offer: Offer, book: Book, now: Now) -> Ending? {
 pub spec fn Holds.find(self, name: Str, now: Now) -> Hold? {
   hold = try @by_name.get(name)
   if now.steady < hold.forgotten_at { hold } else { none }
+}
+
+// How many holds are remembered at this time.
+spec fn Holds.count_at(self, time: MonotonicTime) -> Int {
+  @by_name.values().count(hold => time < hold.forgotten_at)
 }
 
 // How the hold has ended, or none if it's open.

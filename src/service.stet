@@ -61,6 +61,8 @@ pub fn Service.respond(
   // A well-formed quote that the feed signed is given to the book, and nothing else changes it.
   claim identical(@book, (old self).book_after(datagram, now))
 
+  claim @holds.max_holds == old @holds.max_holds
+
   // No datagram drops a hold before its time, or changes its price or an ending that it has.
   claim @holds.follows(old @holds, now)
 
