@@ -2,7 +2,8 @@
 
 A UDP server that converts money through chains of fresh exchange quotes. A feed sends it buying and
 selling rates. A client gives either the amount to send or the amount that must arrive, and gets
-back both amounts, the best chain of up to three exchanges, and when that answer expires.
+back both amounts, the best chain of up to three exchanges, and when that answer expires. It can
+also hold a price until the customer accepts it.
 
 ## Run it
 
@@ -13,6 +14,8 @@ back both amounts, the best chain of up to three exchanges, and when that answer
 - `--currencies` names a JSON object that gives each three-letter currency's decimal places, from 0
   to 9. currencies.json is a sample.
 - `--max-age` is how long after it was made a quote may be used. The default is `60s`.
+- `--max-holds` is how many holds may be remembered at once, from 1 up. The default is 100,000, which
+  take about 50 MB.
 - `FEED_KEY` is the key that the feed signs its quotes with, of at least 16 bytes.
 
 Once it says that it's listening, publish two quotes and ask for a price, in the same bash shell:
@@ -29,13 +32,19 @@ Once it says that it's listening, publish two quotes and ask for a price, in the
     ask SEND a 10000 GBP JPY     # OK a send=10000 receive=18902 chain=GBP,USD,JPY expires=…
     ask DELIVER b 20000 GBP JPY  # OK b send=10580 receive=20000 chain=GBP,USD,JPY expires=…
 
-So £100.00 buys ¥18,902, and it takes £105.80 to deliver ¥20,000.
+So £100.00 buys ¥18,902, and it takes £105.80 to deliver ¥20,000. To honor a price, hold it under a
+name. It can then be accepted until it expires, even if the rate has moved:
+
+    ask HOLD c h1 SEND 10000 GBP JPY 5000  # OK c send=10000 receive=18902 chain=GBP,USD,JPY expires=…
+    quote USD JPY 140 141 0 40 50
+    ask SEND d 10000 GBP JPY               # OK d send=10000 receive=17687 chain=GBP,USD,JPY expires=…
+    ask ACCEPT e h1 10000 18902            # OK e chain=GBP,USD,JPY amounts=10000,12674,18902 fees=20,30
 
 ## The protocol
 
 A request is one datagram of up to 1,200 bytes, with spaces between its words. Its `ID` is up to 64
 printable ASCII characters, and comes back in the reply. Datagrams get lost, so send a request again
-if there's no reply. Every request is safe to repeat.
+if there's no reply. Every request is safe to repeat, and for a hold that's so while it's remembered.
 
 Amounts are whole numbers of a currency's smallest unit, from 1 to 10^18. Times are milliseconds
 since 1970, in UTC. An answer is good until just before its `expires`.
@@ -44,6 +53,8 @@ since 1970, in UTC. An answer is good until just before its `expires`.
 |-|-|
 | `SEND ID AMOUNT FROM TO` | `OK ID send=N receive=N chain=FROM,…,TO expires=TIME`, with the most that can arrive |
 | `DELIVER ID AMOUNT FROM TO` | The same, with the least to send. Rounding can make `receive` more than `AMOUNT` |
+| `HOLD ID NAME SEND\|DELIVER AMOUNT FROM TO MIN_MS` | The same as that `SEND` or `DELIVER`, from the quotes with at least `MIN_MS` left |
+| `ACCEPT ID NAME SEND RECEIVE` | `OK ID chain=FROM,…,TO amounts=N,…,N fees=N,…` |
 | `CURRENCY ID CODE` | `OK ID places=N` |
 | `QUOTE ID BASE COUNTER BID ASK FEE_BPS BASE_FEE COUNTER_FEE QUOTED_AT EXPIRES_AT SIGNATURE` | `OK ID expires=TIME` |
 
@@ -54,16 +65,43 @@ expires at `EXPIRES_AT` or at the maximum age, whichever is first. If `QUOTED_AT
 server's clock, the quote expires that much sooner, so that it's never used for longer than it was
 meant to last. To withdraw a pair, send a quote whose two times are equal.
 
-**Restarts.** Quotes are kept in memory, so after a restart the feed has to send them again, dated
-afresh. A quote or a withdrawal that's dated before the server started is refused, so that a copy of
-an old datagram can't bring its rate back. The start is the clock's present time, less the time that
-the server has been running, rounded down to a millisecond.
+**Holds.** `HOLD` uses only the quotes that have at least `MIN_MS` milliseconds left, both by the wall
+clock and in elapsed time. On `OK`, that price is held under `NAME`, which has the form of an id. All
+clients share the names. Only a sender on a private network may use `HOLD` and `ACCEPT`. A hold is
+open until it ends in one of these ways:
+- `accepted`: `ACCEPT` gave its name, and the two amounts that it showed.
+- `expired`: when it's asked about, one of its quotes would be unusable even if it hadn't been
+  replaced. That includes while the clock is set back, as below.
+- `withdrawn`: since it was made, a withdrawal for one of its pairs has got `OK`. Quoting the pair
+  again doesn't undo that. If it has expired too, it's `expired`.
+
+Once a reply has told how a hold ended, that's final. Repeating `HOLD` with the same terms gives the
+same answer while the hold is open, and afterwards its ending as a refusal.
+
+A newer quote changes neither a hold's amounts nor its expiry. So **the feed must withdraw a mistaken
+rate to end its holds.** It should wait for that `OK` before it sends the right rate, since a
+withdrawal that's overtaken by a later-dated quote gets `superseded`, and ends nothing.
+
+**Receipts.** `amounts` has the amount in each currency of the chain. `fees` has each exchange's
+percentage and fixed fee together, in the currency that goes in. Repeating `ACCEPT` gives the same
+receipt, even after expiry or a withdrawal.
+
+A hold is remembered until five minutes after its first quote runs out, in elapsed time. Then its name
+is free, and a late copy of a request would be taken for a new one, so give each hold a name of its own.
+
+**Restarts.** A restart forgets holds and receipts, so a client has to keep the receipts that it
+needs. `unknown_hold` doesn't show that a hold was never accepted.
+
+Quotes are kept in memory too, so after a restart the feed has to send them again, dated afresh. A
+quote or a withdrawal that's dated before the server started is refused, so that a copy of an old
+datagram can't bring its rate back. The start is the clock's present time, less the time that the
+server has been running, rounded down to a millisecond.
 
 A date can't show which side of a restart a quote was made on if the clocks disagree. If the feed's
 clock is ahead and the restart is quick, or the server's clock has been set back since, an old quote
 can still be accepted, until the feed sends that pair a later-dated one. If the feed's clock is
 behind, its new quotes are refused for that long after a start. A withdrawal that's refused has no
-effect, so the feed should keep sending one, dated afresh, until it gets `OK`.
+effect on quotes or holds, so the feed should keep sending one, dated afresh, until it gets `OK`.
 
 **Setting the clock back.** A quote isn't used while the server's clock is more than two seconds
 behind where it would be if nobody had set it since that quote arrived. Prices come from the
@@ -84,28 +122,36 @@ in. It converts the rest, and rounds down to a whole smallest unit.
 |-|-|
 | `no_chain` | No chain of fresh quotes joins the two currencies |
 | `unconvertible_amount` | On every chain, the amount shrinks to nothing or goes over 10^18 |
-| `bad_request` | There are too many words, or too few |
+| `bad_request` | There are too many words, or too few, or a `HOLD` has neither `SEND` nor `DELIVER` |
 | `unknown_currency`, `same_currency` | A currency isn't in the list, or both are the same |
-| `bad_amount` | The amount isn't a whole number from 1 to 10^18 |
+| `bad_amount` | An amount isn't a whole number from 1 to 10^18 |
 | `bad_signature` | The quote isn't signed with `FEED_KEY` |
 | `bad_rate` | A rate isn't above 0 and at most 10^9, has too many places, or the bid is above the ask |
 | `bad_fee` | `FEE_BPS` isn't from 0 to 9999, or a fixed fee isn't from 0 to 10^18 |
-| `bad_time` | A time is malformed, or the quote expires before it was made |
+| `bad_time` | A time is malformed, the quote expires before it was made, or `MIN_MS` isn't from 0 to 86,400,000 |
 | `before_start` | `QUOTED_AT` is before the server started |
 | `dated_in_future` | `QUOTED_AT` is over two seconds ahead of the server's clock |
 | `superseded` | The pair has a different quote that's at least as new |
+| `not_private` | The sender of a `HOLD` or an `ACCEPT` isn't on a private network. This comes before any other reason |
+| `bad_name` | `NAME` doesn't have the form of an id |
+| `name_taken` | A hold with other terms has that name |
+| `too_many_holds` | There's a price, but `--max-holds` holds are remembered already, counting those that have ended |
+| `unknown_hold` | No hold is remembered under that name |
+| `wrong_amounts` | The amounts aren't the hold's. This changes nothing, and comes before its ending |
+| `accepted`, `expired`, `withdrawn` | The hold has ended that way |
 | `unpadded` | The reply would be longer than the request, and the sender isn't on a private network. Pad the request to 200 bytes with spaces |
 
 A datagram that's too long, or doesn't begin with a verb and an id, gets no reply. Nor does one from
 a public address that's shorter than even `unpadded` would be. Anyone who can reach the port can ask
-for prices, and replies aren't signed, so run it on a network that you trust.
+for prices, any private sender can accept any hold, and replies aren't signed, so run it on a network
+that you trust.
 
 The feed and the clients share one port, so more requests than the server can answer will hold up the
 feed. Until a new quote or a withdrawal is read, the old quote is used.
 
 ## What's proved, and what's tested
 
-**Proved about prices,** for every set of quotes and every amount:
+**Proved about the prices from `SEND` and `DELIVER`,** for every set of quotes and every amount:
 - A well-formed `SEND` or `DELIVER` is answered with the best offer, or with the right reason why
   there's none, unless that reply is too long for its sender.
 - An answer uses only the pairs' current quotes, none of which had expired on either clock. Both
@@ -134,6 +180,22 @@ feed. Until a new quote or a withdrawal is read, the old quote is used.
 - However any clock is set, a quote is never used for longer than `--max-age`, or than the time from
   its `QUOTED_AT` to its `EXPIRES_AT`. So a withdrawal's rates are never used.
 
+**Proved about holds,** from start-up until the server stops:
+- A new hold gets the best offer, as above, among the quotes with at least `MIN_MS` left on both
+  clocks. If there is one, it's only refused when `--max-holds` are remembered, and there are never
+  more. A refused `HOLD` keeps nothing.
+- A hold is remembered until exactly five minutes after its first quote runs out on the steady clock.
+  Until then, no datagram changes its terms, its price or its expiry.
+- A repeated `HOLD` gives the same answer just while the hold is open. It never shows a price from an
+  expired quote, or promises over two seconds more than is left.
+- `ACCEPT` with an open hold's amounts gets a receipt, which begins and ends with those amounts. Each
+  amount and fee in it is what the held quotes give. A repeat gets the same receipt.
+- A hold never becomes accepted while one of its quotes is expired, or after a withdrawal for one of
+  its pairs has been accepted. No other datagram withdraws a hold that has been made, and none undoes
+  a withdrawal.
+- While a hold is remembered, every reply that tells its ending tells the same one.
+- Only a private sender's `HOLD` or `ACCEPT` makes or accepts a hold, and neither changes a quote.
+
 **Proved about the server:**
 - A datagram gets at most one reply, which goes to its sender. Unless that's a loopback, private or
   link-local address, the reply is no longer than the datagram. Nothing else is sent.
@@ -142,12 +204,15 @@ feed. Until a new quote or a withdrawal is read, the old quote is used.
 - Nothing that arrives can make the server panic. No rule above rests on a check of the server's own
   answer at run time.
 
-**Where the proofs stop.** They take a request as it was parsed, and an offer before it's written as
-text. They trust the system's clocks, and what the socket says of a datagram's size and sender. They
-know a quote's age only by its date. These are only tested:
+**Where the proofs stop.** They take a request as it was parsed, and an offer or a receipt before it's
+written as text. They trust the system's clocks, including that the steady one never goes back, and
+what the socket says of a datagram's size and sender. They know a quote's age only by its date. These
+are only tested:
 - reading requests, the list of currencies and the settings, and writing replies
 - the signature check itself, that it uses `FEED_KEY`, and that the key isn't printed or logged
-- the replies to `QUOTE`, to `CURRENCY` and to malformed requests
+- the replies to `QUOTE`, to `CURRENCY` and to malformed requests, `not_private`, and which word each
+  of a hold's refusals is given
+- that a new hold isn't affected by a withdrawal from before it was made
 - how ties are broken
 - that the loop answers each request it receives, that a private sender needs no padding, and that
   200 bytes are enough for a public one
@@ -155,5 +220,6 @@ know a quote's age only by its date. These are only tested:
 - starting, stopping, and what happens when the socket fails
 
 Replies to `QUOTE`, `SEND` and `DELIVER` are also compared with a slow model, over the whole range of
-rates, fees and amounts, with repeated quotes, and with the wall clock set back and ahead. The built
-server is run with a quote for every pair of 180 currencies, and then restarted.
+rates, fees and amounts, with repeated quotes, and with the wall clock set back and ahead. So are
+those to `HOLD` and `ACCEPT`, mostly at ordinary rates. The built server is run with a quote for every
+pair of 180 currencies, and then restarted and given 100,000 holds.
