@@ -14,7 +14,7 @@ import ./book { Book, MaxAge }
 import ./currency { Currencies, Places }
 import ./expiry { Now }
 import ./feed { FeedKey }
-import ./holds { Holds, MaxHolds }
+import ./holds { MaxHolds }
 import ./pricing
 import ./protocol
 import ./service { Service }
@@ -33,9 +33,11 @@ claim before pricing.best_offer(quotes, _, _) {
   any cli.read<Options>(_, _, _, _, _) returned options { quotes.max_age == options.max_age }
 }
 
-// Every hold is counted against the operator's limit.
-claim before Holds.hold(held, _, _, _, _) {
-  any cli.read<Options>(_, _, _, _, _) returned options { held.max_holds == options.max_holds }
+// Every datagram goes to a service that has the operator's limit on holds.
+claim before Service.respond(current, _, _, _, _) {
+  any cli.read<Options>(_, _, _, _, _) returned options {
+    current.holds.max_holds == options.max_holds
+  }
 }
 
 // Every quote is judged by a start that was read from the steady clock once the port was ours.

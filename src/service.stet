@@ -58,13 +58,15 @@ pub fn Service.respond(
     }
   }
 
+  // Every price, held or not, comes from a book that has this service's maximum age.
+  claim before pricing.best_offer(quotes, _, _) { quotes.max_age == old @book.max_age }
+
   // A well-formed quote that the feed signed is given to the book, and nothing else changes it.
   claim identical(@book, (old self).book_after(datagram, now))
 
-  claim @holds.max_holds == old @holds.max_holds
-
   // No datagram drops a hold before its time, or changes its price or an ending that it has.
   claim @holds.follows(old @holds, now)
+  claim @holds.max_holds == old @holds.max_holds
 
   // A held quote counts as withdrawn from just when the book takes a withdrawal for its pair.
   claim every leg: Leg {
