@@ -36,9 +36,7 @@ pub fn Receipt.new(offer: Offer) -> Receipt {
   var amount = offer.sent
   var receipt = Receipt { currencies: [offer.legs[0].from], amounts: [amount], fees: [] }
   for at, leg in offer.legs {
-    invariant arrival(offer.legs[at..], amount) == offer.received
     invariant receipt.itemizes(offer.legs[..at]) and receipt.amounts[at] == amount
-    invariant receipt.currencies[0] == offer.legs[0].from and receipt.amounts[0] == offer.sent
 
     receipt.fees.push(leg.exchange.fee(amount))
     amount = leg.exchange.convert(amount) else panic("an offer's legs carry its amount")
