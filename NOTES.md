@@ -12,8 +12,9 @@ None.
    smaller payment would have done.
 4. Every amount is an exact whole number of its currency's smallest unit, and rounding never creates
    money.
-5. No other short chain of fresh quotes would have given me a better price. For a hold, that's when
-   it was made, and among the quotes that had as long left as I asked for.
+5. No other short chain of fresh quotes would have given me a better price, once its payout was
+   rounded down to the step. For a hold, that's when it was made, and among the quotes that had as
+   long left as I asked for.
 6. Only the feed can set a rate. While the server runs, a late or repeated datagram never brings an
    older rate back. Which of two quotes is older goes by their dates.
 7. A quote is never used for longer than it was meant to last, so a withdrawal never gives a price.
@@ -23,6 +24,10 @@ None.
     withdrawn.
 11. While a hold is remembered, I'm never told two different endings for it, however datagrams are
     repeated or delayed.
+12. Every amount that I'm told will arrive, in a price or a receipt, is a positive multiple of its
+    currency's step.
+13. Only the step of the currency that arrives counts. If that's 1, my prices and receipts are just as
+    they'd be with no steps, whatever I send or pass through.
 
 ## Other rules
 - There's one signed feed, with one quote for each pair, so rival dealers' quotes aren't compared.
@@ -36,6 +41,8 @@ None.
   tie goes to the chain that expires latest, then to the one with fewest exchanges, and then to the
   one whose currencies come first in the alphabet.
 - A chain on which any amount would go over 10^18 is left out, so a worse chain may be offered.
+- `DELIVER` may ask for an amount that isn't a multiple of the step. It's priced as the next multiple
+  up, so it gets `unconvertible_amount` if that's over 10^18.
 - A quote for EUR/USD and one for USD/EUR are for the same pair.
 - A quote that's made at the same time as the pair's current one gets `OK` if it has the same rates,
   fees and lifetime (up to the maximum age), and otherwise `superseded`. Neither changes anything.
@@ -55,7 +62,8 @@ None.
 - A refused withdrawal changes nothing, for quotes or for holds.
 - Only a quote whose two times are equal is a withdrawal. One that has merely expired by the time it
   arrives ends no holds.
-- A hold's terms are compared by value, so `0100` and `100` are the same amount.
+- A hold's terms are compared by value, so `0100` and `100` are the same amount. Two amounts to
+  deliver are different terms even if they come to the same multiple of the step.
 - A repeated `HOLD` gives its price while the hold is open, even with less than `MIN_MS` left.
 - `name_taken` and `wrong_amounts` tell no ending, so they make none final. They're also given for a
   hold that has ended.
