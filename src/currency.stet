@@ -7,6 +7,9 @@ pub type Code = [u8; 3]
 // How many decimal places the smallest unit has: 2 for cents, and 0 for yen.
 pub type Places = Int where 0 <= it <= 9
 
+// Payouts are multiples of this many smallest units: 5 where the smallest coin is 5 centimes.
+pub type PayoutStep = Int where 1 <= it <= 1_000_000_000
+
 pub fn name_of(code: Code) -> Text { code[..].utf8_lossy() }
 
 pub data Currency { code: Code, places: Places }

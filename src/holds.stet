@@ -30,7 +30,7 @@ pub type Holds {
   places: Heap<Place>,
   latest: ProofOnly<MonotonicTime>,  // the latest reading of the steady clock at a change of places
 }
-  claim every _, hold in @by_name { hold.offer.is_honest(hold.order.goal) }
+  claim every _, hold in @by_name { hold.offer.is_honest(hold.order) }
   claim is_heap(@places.items(), is_free_sooner) and @places.size <= @max_holds
 
   // From now on, there's a place in use for each hold that's remembered, so those are within the
@@ -108,7 +108,7 @@ pub fn Holds.hold(edit self, name: Str, order: Order, book: Book, now: Now) -> O
 
   // Even a repeat never shows a price from an expired quote, or promises over two seconds too long.
   claim if succeeds {
-    result.is_honest(order.goal) and every leg in result.legs {
+    result.is_honest(order) and every leg in result.legs {
       now.wall < leg.expiry.at
         and now.steady < leg.expiry.deadline
         and result.expires_at - now.wall <= (leg.expiry.deadline - now.steady) + 2s
@@ -169,7 +169,7 @@ pub fn Holds.accept(
     } else {
       @find(name, now) == Hold { ..before, ending }
         and if ending is :accepted {
-          succeeds and result.is_for(before.offer)
+          succeeds and result.is_for(before.offer, before.order.step)
         } else {
           fails :ended(told) and told == ending
         }
@@ -196,7 +196,7 @@ pub fn Holds.accept(
   ending = held.ending else lapse(held.offer, book, now) else :accepted
   held.ending = ending
   if ending is not :accepted { fail :ended(ending) }
-  Receipt(held.offer)
+  Receipt(held.offer, held.order.step)
 }
 
 // Returns why a held offer can't be honored now, or none if it can.

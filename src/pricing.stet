@@ -1,15 +1,17 @@
 // Finds the chain of fresh quotes that gives the customer the best price.
 import ./book { Book, Leg }
 import ./chain { arrival }
-import ./currency { Code }
+import ./currency { Code, PayoutStep }
 import ./exchange { Amount }
 import ./expiry { Now }
 
 // Which of the two amounts the customer has fixed.
 pub type Goal = send(Amount) | deliver(Amount)
 
-// Only quotes that have at least `min_left` to go on both clocks are used.
-pub data Order { from: Code, to: Code, goal: Goal, min_left: Duration = 0s } where from != to
+// Only quotes that have at least `min_left` to go on both clocks are used. What arrives is rounded
+// down to a multiple of `step`.
+pub data Order { from: Code, to: Code, goal: Goal, min_left: Duration = 0s, step: PayoutStep = 1 }
+  where from != to
 
 pub data Offer { sent: Amount, received: Amount, legs: List<Leg>, expires_at: Moment }
 
@@ -46,29 +48,33 @@ pub spec fn Goal.is_met(self, sent: Int, received: Int) -> Bool {
   }
 }
 
+// As much of what comes out of the last leg as can be paid in whole steps.
+pub spec fn payable(legs: [Leg], sent: Int, step: PayoutStep) -> Int {
+  arrival(legs, sent) / step * step
+}
+
 // The offer's amounts are what its legs really give, and it expires with the earliest of them.
-pub spec fn Offer.is_honest(self, goal: Goal) -> Bool {
-  @received == arrival(@legs, @sent)
-    and goal.is_met(@sent, @received)
+pub spec fn Offer.is_honest(self, order: Order) -> Bool {
+  @received == payable(@legs, @sent, order.step)
+    and order.goal.is_met(@sent, @received)
     and (every leg in @legs { @expires_at <= leg.expiry.at })
     and (any leg in @legs { @expires_at == leg.expiry.at })
 }
 
 // No payment through these legs meets the goal for less, or gets more for the same.
-pub spec fn is_unbeaten_by(offer: Offer?, legs: [Leg], goal: Goal) -> Bool {
+pub spec fn is_unbeaten_by(offer: Offer?, legs: [Leg], order: Order) -> Bool {
   every sent: Amount {
-    if goal.is_met(sent, arrival(legs, sent)) {
+    received = payable(legs, sent, order.step)
+    if order.goal.is_met(sent, received) {
       offer is some(best)
-        and (best.sent < sent or (best.sent == sent and best.received >= arrival(legs, sent)))
+        and (best.sent < sent or (best.sent == sent and best.received >= received))
     }
   }
 }
 
 pub fn best_offer(book: Book, order: Order, now: Now) -> Offer fails NoOffer {
   claim if succeeds { is_chain(result.legs, book, order, now) }
-  claim if succeeds {
-    result.is_honest(order.goal) and now.wall < result.expires_at
-  }
+  claim if succeeds { result.is_honest(order) and now.wall < result.expires_at }
 
   // It's still in the future as the client sees it, in whole milliseconds.
   claim if succeeds { now.wall.ms() < result.expires_at.ms() }
@@ -84,9 +90,9 @@ pub fn best_offer(book: Book, order: Order, now: Now) -> Offer fails NoOffer {
   claim every legs: List<Leg> {
     if is_chain(legs, book, order, now) {
       if succeeds {
-        is_unbeaten_by(result, legs, order.goal)
+        is_unbeaten_by(result, legs, order)
       } else {
-        fails :unconvertible_amount and is_unbeaten_by(none, legs, order.goal)
+        fails :unconvertible_amount and is_unbeaten_by(none, legs, order)
       }
     }
   }
@@ -100,18 +106,18 @@ pub fn best_offer(book: Book, order: Order, now: Now) -> Offer fails NoOffer {
   for _, leg in book.legs {
     // The best so far is a real offer, and no chain whose pivot has been visited beats it.
     invariant if best is some(offer) {
-      is_chain(offer.legs, book, order, now) and offer.is_honest(order.goal)
+      is_chain(offer.legs, book, order, now) and offer.is_honest(order)
     }
 
     invariant every legs: List<Leg> {
       if is_chain(legs, book, order, now) and not _rest.has((pivot(legs).from, pivot(legs).to)) {
-        has_chain and is_unbeaten_by(best, legs, order.goal)
+        has_chain and is_unbeaten_by(best, legs, order)
       }
     }
 
     legs = chain_around(leg, book, order, now) else continue
     has_chain = true
-    offer = price(legs, order.goal) else continue
+    offer = price(legs, order) else continue
     if best is some(rival) and not offer.beats(rival) { continue }
     best = offer
   }
@@ -144,17 +150,18 @@ fn chain_around(leg: Leg, book: Book, order: Order, now: Now) -> List<Leg>? {
 }
 
 // Returns the best way to meet the goal through these legs, if there is one.
-fn price(take legs: List<Leg>, goal: Goal) -> Offer? {
+fn price(take legs: List<Leg>, order: Order) -> Offer? {
   require not legs.is_empty()
-  claim if result is some(offer) { offer.legs == old legs and offer.is_honest(goal) }
-  claim is_unbeaten_by(result, old legs, goal)
+  claim if result is some(offer) { offer.legs == old legs and offer.is_honest(order) }
+  claim is_unbeaten_by(result, old legs, order)
 
-  sent = match goal {
+  sent = match order.goal {
     :send(amount) => amount
-    :deliver(amount) => try chain.cost(legs, amount)
+    :deliver(amount) => try chain.cost(legs, try Amount.of(amount.round_up(order.step)))
   }
 
-  received = try chain.convert(legs, sent)
+  payout = try chain.convert(legs, sent)
+  received = try Amount.of(payout.round_down(order.step))
   expires_at = chain.expiry(legs)
   Offer { sent, received, legs, expires_at }
 }
@@ -176,12 +183,17 @@ pub proof fn reverse_then_forward_delivers(
   from: Code,
   to: Code,
   wanted: Amount,
+  step: PayoutStep,
   now: Now,
 ) {
   require from != to
 
-  claim if best_offer(book, Order { from, to, goal: :deliver(wanted) }, now) returns reversed {
-    best_offer(book, Order { from, to, goal: :send(reversed.sent) }, now).received
+  claim if best_offer(
+    book,
+    Order { from, to, goal: :deliver(wanted), step },
+    now,
+  ) returns reversed {
+    best_offer(book, Order { from, to, goal: :send(reversed.sent), step }, now).received
         == reversed.received
       and reversed.received >= wanted
   }

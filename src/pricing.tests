@@ -13,8 +13,14 @@ fn at_rate(base: Currency, counter: Currency, rate: Rate, lifetime: Duration = 3
 }
 
 // The best offer from pounds to yen, as its two amounts and the currencies that it passes through.
-fn to_yen(quotes: [Quote], goal: Goal, elapsed: Duration = 0s, min_left: Duration = 0s) -> Text {
-  order = Order { from: gbp.code, to: jpy.code, goal, min_left }
+fn to_yen(
+  quotes: [Quote],
+  goal: Goal,
+  elapsed: Duration = 0s,
+  min_left: Duration = 0s,
+  step: PayoutStep = 1,
+) -> Text {
+  order = Order { from: gbp.code, to: jpy.code, goal, min_left, step }
   offer = best_offer(book_of(quotes), order, after(elapsed))
   "{offer.sent} {offer.legs.map(leg => name_of(leg.to)).join(" ")} {offer.received}"
 }
@@ -68,4 +74,38 @@ test "a tie goes to the later expiry, then to fewer legs, and then to the alphab
   expect to_yen(by_eur + [at_rate(gbp, jpy, 100)], :send(9)) == "9 JPY 9"
   expect to_yen(by_usd[..] + by_eur, :send(9)) == "9 EUR JPY 9"
   expect to_yen(by_eur[..] + by_usd, :send(9)) == "9 EUR JPY 9"
+}
+
+test "a payout is rounded down to the step, and a reverse calculation aims for the next one up" {
+  quotes = [at_rate(gbp, jpy, 300)]
+  expect to_yen(quotes, :send(13), step: 10) == "13 JPY 30"
+  expect to_yen(quotes, :deliver(each(21, 30)), step: 10) == "10 JPY 30"
+  expect to_yen(quotes, :deliver(each(31, 40)), step: 10) == "14 JPY 40"
+  expect to_yen(quotes, :send(3), step: 10) fails :unconvertible_amount
+}
+
+test "chains are compared after their payouts are rounded" {
+  quotes = [at_rate(gbp, jpy, 100), at_rate(gbp, usd, 1), at_rate(usd, jpy, 109)]
+  expect to_yen(quotes, :send(100), step: 10) == "100 JPY 100"
+  expect to_yen(quotes, :send(101), step: 10) == "101 USD JPY 110"
+  expect to_yen(quotes, :deliver(1), step: 10) == "10 JPY 10"
+
+  // The direct chain's payout rounds to nothing.
+  expect to_yen(quotes, :send(99), step: 100) == "99 USD JPY 100"
+}
+
+test "the largest amount limits a payout before it's rounded" {
+  most = exchange.max_amount
+  at_par = [at_rate(gbp, jpy, 100)]
+  expect to_yen(at_par, :deliver(most - 1), step: 1_000_000_000) == "{most} JPY {most}"
+  expect to_yen(at_par, :send(most), step: 3) == "{most} JPY {most - 1}"
+  expect to_yen(at_par, :deliver(most), step: 3) fails :unconvertible_amount
+
+  // Each of these would pay 2 yen over the limit, which the step would cut off.
+  tripling = [at_rate(gbp, jpy, 300)]
+  expect to_yen(
+    tripling,
+    each(:send(most / 3 + 1), :deliver(most)),
+    step: 10,
+  ) fails :unconvertible_amount
 }
