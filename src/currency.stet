@@ -1,4 +1,4 @@
-// The currencies that the operator has listed, and the smallest unit of each.
+// The currencies that the operator has listed, and the smallest unit and the payout step of each.
 import settings
 
 // Three capital letters, such as USD.
@@ -12,9 +12,10 @@ pub type PayoutStep = Int where 1 <= it <= 1_000_000_000
 
 pub fn name_of(code: Code) -> Text { code[..].utf8_lossy() }
 
-pub data Currency { code: Code, places: Places }
+pub data Currency { code: Code, places: Places, step: PayoutStep = 1 }
 
 pub type Currencies { by_code: Map<Code, Currency> }
+  claim every code, currency in @by_code { currency.code == code }
 
 // Fails if a name isn't three capital letters.
 pub fn Currencies.new(places_by_name: Map<Text, Places>) -> Currencies {
@@ -27,6 +28,22 @@ pub fn Currencies.new(places_by_name: Map<Text, Places>) -> Currencies {
 
   Currencies { by_code }
 }
+
+// Takes a list such as `CHF=5,JPY=10`.
+pub fn Currencies.set_payout_steps(edit self, list: Str) {
+  var named = Set<Code>()
+  for entry in list.split(',') {
+    (name, some(digits)) = entry.cut('=') else fail bad_steps("must be a list such as CHF=5,JPY=10")
+    code = @find(name)?.code else fail bad_steps("{name} isn't in the list of currencies")
+    step = parse_step(digits) else fail bad_steps("{name} needs a whole number from 1 to 10^9")
+    if not named.add(code) { fail bad_steps("{name} is named twice") }
+    @by_code[code].step = step
+  }
+}
+
+fn bad_steps(reason: LogLine) -> settings.Invalid { settings.invalid("--payout-steps", reason) }
+
+fn parse_step(word: [u8]) -> PayoutStep? { PayoutStep.of(try word.parse_digits(10)) }
 
 pub fn Currencies.find(self, name: [u8]) -> Currency? { @by_code.get(try parse_code(name)) }
 

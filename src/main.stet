@@ -26,6 +26,7 @@ data Options is cli.Cli {
   currencies: cli.File,           // a JSON object that gives each currency's decimal places
   max_age: MaxAge = 60s,          // how long after it was made a quote may be used
   max_holds: MaxHolds = 100_000,  // how many holds may be remembered at once
+  payout_steps: Text?,            // what payouts are rounded down to, as in CHF=5,JPY=10
 }
 
 // Every price comes from a book that has the operator's maximum age.
@@ -122,7 +123,8 @@ fn serve(socket: net.Socket, take service: Service) -> Bool {
 // The exit code is 2 for a bad setting, and 1 for any other failure.
 fn main() -> u8 {
   options = cli.read<Options>("quotes") catch e { return cli.report(e) }
-  currencies = Currencies(settings.json_file<Map<Text, Places>>(options.currencies.path()))
+  var currencies = Currencies(settings.json_file<Map<Text, Places>>(options.currencies.path()))
+  if options.payout_steps is some(list) { currencies.set_payout_steps(list) }
   feed_key = FeedKey.from_env()
 
   _serving = serving.begin()

@@ -81,7 +81,12 @@ pub fn parse_order(arguments: [[u8]], currencies: Currencies, goal: fn(Amount) -
     fails Refusal {
   [amount, from_name, to_name] = arguments else fail :bad_request
   (from, to) = parse_pair(from_name, to_name, currencies)
-  Order { from: from.code, to: to.code, goal: goal(parse_amount(amount) else fail :bad_amount) }
+  Order {
+    from: from.code,
+    to: to.code,
+    goal: goal(parse_amount(amount) else fail :bad_amount),
+    step: to.step,
+  }
 }
 
 // Returns the hold's name and its terms.
@@ -140,6 +145,11 @@ fn parse_time(word: [u8]) -> Moment? { Moment.checked_from_ms(try word.parse_dig
 fn parse_min_left(word: [u8]) -> Duration? {
   ms = try word.parse_digits(10)
   if ms <= max_min_left_ms { Duration.from_ms(ms) } else { none }
+}
+
+pub fn currency_fields(currency: Currency) -> Text {
+  places = "places={currency.places}"
+  if currency.step > 1 { "{places} step={currency.step}" } else { places }
 }
 
 pub fn offer_fields(order: Order, offer: Offer) -> Text {

@@ -112,7 +112,7 @@ fn Service.run(edit self, request: Request, datagram: [u8], now: Now, is_private
 
 fn Service.describe_currency(self, arguments: [[u8]]) -> Text fails Refusal {
   [name] = arguments else fail :bad_request
-  "places={protocol.parse_currency(name, @currencies).places}"
+  protocol.currency_fields(protocol.parse_currency(name, @currencies))
 }
 
 fn Service.publish(edit self, arguments: [[u8]], datagram: [u8], now: Now) -> Text fails Refusal {
