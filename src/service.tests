@@ -18,6 +18,11 @@ table Money | code: Str | places: Int {
   sol       | "SOL"     | 9
 }
 
+// Each currency's step, in the table's order.
+type PayoutSteps = [currency.PayoutStep; 6]
+
+const no_steps: PayoutSteps = [1; 6]
+
 type Billionths = Int where 1 <= it <= 1_000_000_000_000_000_000
 type Fee = Int where 0 <= it <= 1_000_000_000_000_000_000
 
@@ -108,6 +113,7 @@ data Model {
   holds: Map<Int, Held> = Map(),
   wall_ms: Int = 1_800_000_000_000,
   elapsed_ms: Int,  // since the server started
+  payout_steps: PayoutSteps,
 }
 
 fn Model.wait(edit self, ms: Int) {
@@ -211,11 +217,18 @@ fn Model.convert(self, route: [Money], sent: Int) -> i128 {
   amount
 }
 
+// What's handed over at the end of the route. A payout that's too large isn't rounded.
+fn Model.pay_out(self, route: [Money], sent: Int) -> i128 {
+  amount = @convert(route, sent)
+  step = @payout_steps[Int(route[route.size - 1])]
+  if amount > 10.pow(18) { amount } else { amount - amount % step }
+}
+
 fn Model.least_to_send(self, route: [Money], wanted: Int) -> Int {
   var low = 1, high = 10.pow(18)
   while low < high {
     middle = (low + high) / 2
-    if @convert(route, middle) >= wanted { high = middle } else { low = middle + 1 }
+    if @pay_out(route, middle) >= wanted { high = middle } else { low = middle + 1 }
   }
 
   low
@@ -227,7 +240,7 @@ fn Model.reply(self, verb: Str, amount: Int, from: Money, to: Money) -> Text {
 
   offers = routes.filter_map(route => {
     sent = if verb == "SEND" { amount } else { @least_to_send(route, amount) }
-    received = @convert(route, sent)
+    received = @pay_out(route, sent)
     if received < (if verb == "SEND" { 1 } else { amount }) or received > 10.pow(18) { return none }
     (
       sent,
@@ -261,7 +274,8 @@ fn Model.new_hold(self, terms: HoldTerms, answer: Str) -> Held {
   chain = field(answer, "chain")
   route = chain.split(',').filter_map(code => Money.from_name(code.lower_ascii()))
   sent = field(answer, "send").to_int() else panic("it's a number")
-  amounts = List.filled_by(route.size, i => Int(@convert(route[..i + 1], sent)))
+  amounts = List.filled_by(route.size - 1, i => Int(@convert(route[..i + 1], sent)))
+    + [Int(@pay_out(route, sent))]
   var quotes = List<Int>(), fees = List<Text>()
   for i in 0..route.size - 1 {
     at = @accepted.find_last_where(held => held.joins(route[i], route[i + 1]))
@@ -312,9 +326,11 @@ fn Model.accept(edit self, name: Name, amounts: (Int, Int)) -> Text {
   @holds[name].receipt
 }
 
-fn new_service() -> Service {
-  currencies =
+fn new_service(payout_steps: PayoutSteps = no_steps) -> Service {
+  var currencies =
     Currencies(Map.of(Money.all, money => (Text(money.code), currency.Places(money.places))))
+  entries = Money.all.map(money => "{money.code}={payout_steps[Int(money)]}")
+  currencies.set_payout_steps(entries.join(","))
   feed_key = FeedKey.of(key) else panic("it's long enough")
   Service(currencies, feed_key, max_age_ms * 1ms, started: Clock.monotonic(), max_holds: max_holds)
 }
@@ -361,8 +377,13 @@ fn compare_accept(
 
 // Takes the steps, asks for a price between every two currencies, and returns all the replies.
 // The server has been running for `elapsed_ms` before the first step.
-fn compare_with_model(steps: [Step], amount: Amount, elapsed_ms: Int = 60_000) -> List<Text> {
-  var service = new_service(), model = Model { elapsed_ms }
+fn compare_with_model(
+  steps: [Step],
+  amount: Amount,
+  elapsed_ms: Int = 60_000,
+  payout_steps: PayoutSteps = no_steps,
+) -> List<Text> {
+  var service = new_service(payout_steps), model = Model { elapsed_ms, payout_steps }
   var sent = List<Published>(), replies = List<Text>()
   for step in steps {
     quote = match step {
@@ -423,6 +444,14 @@ fn compare_with_model(steps: [Step], amount: Amount, elapsed_ms: Int = 60_000) -
 
 test "every reply agrees with the model" (steps: List<Step>, amount: Amount, elapsed_ms: u16) {
   _ = compare_with_model(steps, amount, elapsed_ms)
+}
+
+test "every reply agrees with the model, whatever the payout steps are" (
+  steps: List<Step>,
+  amount: Amount,
+  payout_steps: PayoutSteps,
+) {
+  _ = compare_with_model(steps, amount, payout_steps: payout_steps)
 }
 
 // Rates near 1, and small fees.
@@ -572,6 +601,39 @@ test "receipts agree with the model for amounts of every size, after the market 
   }
 
   for legs in 1..=3 {
+    expect receipts.count(receipt => field(receipt, "chain").count(",") == legs) > 20
+  }
+}
+
+// About a third are 1, and the rest are as likely to have few digits as many.
+fn any_payout_steps(edit rng: random.Rng) -> PayoutSteps {
+  var steps = no_steps
+  for edit step in steps {
+    if rng.below(3) > 0 { step = 1 + rng.below(10.pow(1 + rng.below(9))) }
+  }
+
+  steps
+}
+
+test "prices and receipts agree with the model for payout steps of every size" {
+  var rng = random.new(6), replies = List<Text>()
+  for round in 0..150 {
+    // Some amounts are within a step of the largest.
+    amount = if round % 5 == 0 { 10.pow(18) - rng.below(1_000) } else { any_magnitude(edit rng) }
+    var steps = List.filled_by(20, _ => Step.publish(ordinary_terms(edit rng)))
+    for name in 0..max_holds {
+      steps.push(:hold(name, hold_terms(edit rng, amount, Money.all.size)))
+      steps.push(:hold_again(name))
+      steps.push(:accept(name))
+    }
+
+    replies.append(compare_with_model(steps, amount, payout_steps: any_payout_steps(edit rng)))
+  }
+
+  expect replies.count(reply => reply == "ERR a unconvertible_amount\n") > 100
+  receipts = replies.filter(reply => reply.contains("fees="))
+  for legs in 1..=3 {
+    expect replies.count(reply => reply.contains("send=") and reply.count(",") == legs) > 200
     expect receipts.count(receipt => field(receipt, "chain").count(",") == legs) > 20
   }
 }
