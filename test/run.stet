@@ -12,6 +12,7 @@ import unix
 
 const currency_count = 180
 const max_holds = 100_000
+const max_step = 1_000_000_000
 const feed_key = "a key for this script only"
 
 // AAA, AAB and so on.
@@ -85,6 +86,12 @@ fn fill_with_holds(port: net.Port, quoted_at: Moment) {
   check(feed, "ACCEPT a {hold_name(max_holds - 1)} 100 100", "ERR a withdrawn\n")
 }
 
+// Every currency is named. The last has the largest step, and the rest have 1.
+fn payout_steps() -> Text {
+  last = currency_count - 1
+  List.filled_by(last, i => "{code(i)}=1,").join("") + "{code(last)}={max_step}"
+}
+
 // Returns once the server says that it's listening.
 fn start_server(port: net.Port) -> exec.Child {
   program = Env.get("PROGRAM") else panic("PROGRAM isn't set")
@@ -95,6 +102,8 @@ fn start_server(port: net.Port) -> exec.Child {
     "list.json",
     "--max-age",
     "1h",
+    "--payout-steps",
+    payout_steps(),
   ])
   start = exec.Start {
     output: :pipe,
@@ -143,6 +152,22 @@ fn main() {
     customer,
     accept,
     "OK a chain=AAA,AAB,AAC,AAD amounts={most},{most},{most},{most} fees=0,0,0\n",
+  )
+
+  // With the largest step, the largest payout is a multiple, and one just below it loses a step.
+  (from, to) = (code(currency_count - 2), code(currency_count - 1))
+  rest = "chain={from},{to} expires={expires}\n"
+  rounded = most - max_step
+  check(customer, "DELIVER a {rounded + 1} {from} {to}", "OK a send={most} receive={most} {rest}")
+  check(
+    customer,
+    "HOLD a cash SEND {most - 1} {from} {to} 0",
+    "OK a send={most - 1} receive={rounded} {rest}",
+  )
+  check(
+    customer,
+    "ACCEPT a cash {most - 1} {rounded}",
+    "OK a chain={from},{to} amounts={most - 1},{rounded} fees=0\n",
   )
 
   // The server has to stop when it's told to, even while requests arrive faster than it can answer.
