@@ -47,6 +47,8 @@ fn parse_step(word: [u8]) -> PayoutStep? { PayoutStep.of(try word.parse_digits(1
 
 pub fn Currencies.find(self, name: [u8]) -> Currency? { @by_code.get(try parse_code(name)) }
 
+pub spec fn Currencies.step_of(self, code: Code) -> PayoutStep { @by_code.get(code)?.step else 1 }
+
 fn parse_code(name: [u8]) -> Code? {
   [a, b, c] = name else return none
   if name.all(letter => letter is 'A'..='Z') { [a, b, c] } else { none }

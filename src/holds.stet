@@ -1,6 +1,7 @@
 // The prices that are being held, by name, and how each hold ended.
 import ./book { Book, Leg }
 import ./chain
+import ./currency { Currencies }
 import ./exchange { Amount }
 import ./expiry { Now }
 import ./pricing { NoOffer, Offer, Order, best_offer }
@@ -31,6 +32,7 @@ pub type Holds {
   latest: ProofOnly<MonotonicTime>,  // the latest reading of the steady clock at a change of places
 }
   claim every _, hold in @by_name { hold.offer.is_honest(hold.order) }
+  claim every _, hold in @by_name { hold.offer.legs.last()?.to == hold.order.to }
   claim is_heap(@places.items(), is_free_sooner) and @places.size <= @max_holds
 
   // From now on, there's a place in use for each hold that's remembered, so those are within the
@@ -67,6 +69,11 @@ pub fn Holds.hold(edit self, name: Str, order: Order, book: Book, now: Now) -> O
     fails HoldRefusal {
   claim @follows(old self, now) and @differs_only_in(name, old self, now)
   claim if (old self).is_from(book) { @is_from(book) }
+  claim every currencies: Currencies {
+    if (old self).has_steps_of(currencies) and order.step == currencies.step_of(order.to) {
+      @has_steps_of(currencies)
+    }
+  }
 
   // A new hold gets the best offer if there's room, and is remembered until five minutes after its
   // first quote runs out. A refused one keeps nothing.
@@ -159,6 +166,12 @@ pub fn Holds.accept(
 ) -> Receipt fails HoldRefusal {
   claim @follows(old self, now) and @differs_only_in(name, old self, now)
   claim if (old self).is_from(book) { @is_from(book) }
+  claim every currencies: Currencies {
+    if (old self).has_steps_of(currencies) {
+      @has_steps_of(currencies) and (fails or result.is_payable_in(currencies))
+    }
+  }
+
   claim @latest == old @latest
 
   // The reply tells the hold's ending, which is `accepted` if it was open, and that's recorded.
@@ -246,6 +259,11 @@ spec fn Holds.differs_only_in(self, name: Str, earlier: Holds, now: Now) -> Bool
 // Whether any hold, even a forgotten one, has this leg.
 pub spec fn Holds.has_leg(self, leg: Leg) -> Bool {
   any _, hold in @by_name { hold.offer.legs.has(leg) }
+}
+
+// Each hold has the step of the currency that arrives.
+pub spec fn Holds.has_steps_of(self, currencies: Currencies) -> Bool {
+  every _, hold in @by_name { hold.order.step == currencies.step_of(hold.order.to) }
 }
 
 // No hold has a quote that's newer than the book's.

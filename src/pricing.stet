@@ -76,6 +76,13 @@ pub fn best_offer(book: Book, order: Order, now: Now) -> Offer fails NoOffer {
   claim if succeeds { is_chain(result.legs, book, order, now) }
   claim if succeeds { result.is_honest(order) and now.wall < result.expires_at }
 
+  // What arrives can be paid in cash. The rounding never adds to it, and takes less than a step, so
+  // a step of 1 takes nothing.
+  claim if succeeds {
+    cut_off = arrival(result.legs, result.sent) - result.received
+    result.received % order.step == 0 and 0 <= cut_off < order.step
+  }
+
   // It's still in the future as the client sees it, in whole milliseconds.
   claim if succeeds { now.wall.ms() < result.expires_at.ms() }
 
@@ -175,6 +182,11 @@ fn Offer.beats(self, other: Offer) -> Bool {
   if @expires_at != other.expires_at { return @expires_at > other.expires_at }
   if @legs.size != other.legs.size { return @legs.size < other.legs.size }
   @legs.map(leg => leg.to) < other.legs.map(leg => leg.to)
+}
+
+// With a step of 1, chains are priced and compared by just what comes out of them.
+pub proof fn a_step_of_one_rounds_nothing(legs: [Leg], sent: Int) {
+  claim payable(legs, sent, 1) == arrival(legs, sent)
 }
 
 // Sending what a reverse calculation asked for delivers just what it said, which is enough.

@@ -79,6 +79,9 @@ fn parse_pair(first: [u8], second: [u8], currencies: Currencies) -> (Currency, C
 // `goal` says which of the two amounts the request gives.
 pub fn parse_order(arguments: [[u8]], currencies: Currencies, goal: fn(Amount) -> Goal) -> Order
     fails Refusal {
+  // Pricing is told of no step but that of the currency that arrives.
+  claim if succeeds { result.step == currencies.step_of(result.to) }
+
   [amount, from_name, to_name] = arguments else fail :bad_request
   (from, to) = parse_pair(from_name, to_name, currencies)
   Order {
@@ -91,6 +94,8 @@ pub fn parse_order(arguments: [[u8]], currencies: Currencies, goal: fn(Amount) -
 
 // Returns the hold's name and its terms.
 pub fn parse_hold(arguments: [[u8]], currencies: Currencies) -> (Str, Order) fails Refusal {
+  claim if succeeds { result.1.step == currencies.step_of(result.1.to) }
+
   [name_word, kind, _, _, _, min_ms] = arguments else fail :bad_request
   is_send = kind == Verb.send.word.bytes
   if not is_send and kind != Verb.deliver.word.bytes { fail :bad_request }

@@ -1,6 +1,6 @@
 // The record of an accepted offer, exchange by exchange.
 import ./book { Leg }
-import ./currency { Code, PayoutStep }
+import ./currency { Code, Currencies, PayoutStep }
 import ./exchange { Amount }
 import ./pricing { Offer, payable }
 
@@ -13,6 +13,13 @@ pub spec fn Receipt.is_for(self, offer: Offer, step: PayoutStep) -> Bool {
     and offer.legs.first()?.from == @currencies[0]
     and @amounts[0] == offer.sent
     and @amounts[offer.legs.size] == offer.received
+}
+
+// The last amount is a multiple of the last currency's step.
+pub spec fn Receipt.is_payable_in(self, currencies: Currencies) -> Bool {
+  @amounts.last() is some(amount)
+    and @currencies.last() is some(code)
+    and amount % currencies.step_of(code) == 0
 }
 
 // Each fee is what its leg charges, and each amount is what's left after that, converted. Only the

@@ -15,6 +15,7 @@ pub type Service {
   pub readonly holds: Holds,
 }
   claim @holds.is_from(@book)
+  claim @holds.has_steps_of(@currencies)
   claim every method { @book.follows(old @book) }
 
 pub fn Service.new(
@@ -47,6 +48,7 @@ pub fn Service.respond(
   claim (old @feed_key).has_signed(datagram)
     or identical(self, Service { ..old self, holds: @holds })
   claim @feed_key == old @feed_key
+  claim identical(@currencies, old @currencies)
 
   // A well-formed request for a price gets the best offer, or the reason why there's none.
   claim if protocol.parse_request(datagram) is some(request) and @order_in(request) is some(order) {
@@ -60,6 +62,13 @@ pub fn Service.respond(
 
   // Every price, held or not, comes from a book that has this service's maximum age.
   claim before pricing.best_offer(quotes, _, _) { quotes.max_age == old @book.max_age }
+
+  // Every amount that a client is told will arrive is a multiple of its currency's step.
+  claim before protocol.offer_fields(order, offer) {
+    offer.received % (old @currencies).step_of(order.to) == 0
+  }
+
+  claim before protocol.receipt_fields(receipt) { receipt.is_payable_in(old @currencies) }
 
   // A well-formed quote that the feed signed is given to the book, and nothing else changes it.
   claim identical(@book, (old self).book_after(datagram, now))
