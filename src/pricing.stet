@@ -164,13 +164,21 @@ fn price(take legs: List<Leg>, order: Order) -> Offer? {
 
   sent = match order.goal {
     :send(amount) => amount
-    :deliver(amount) => try chain.cost(legs, try Amount.of(amount.round_up(order.step)))
+    :deliver(amount) => try chain.cost(legs, try order.rounded_up(amount))
   }
 
-  payout = try chain.convert(legs, sent)
-  received = try Amount.of(payout.round_down(order.step))
+  received = try order.rounded_down(try chain.convert(legs, sent))
   expires_at = chain.expiry(legs)
   Offer { sent, received, legs, expires_at }
+}
+
+// These two run for every chain, so the usual step of 1 is spared the division.
+fn Order.rounded_down(self, amount: Amount) -> Amount? {
+  if @step == 1 { amount } else { Amount.of(amount.round_down(@step)) }
+}
+
+fn Order.rounded_up(self, amount: Amount) -> Amount? {
+  if @step == 1 { amount } else { Amount.of(amount.round_up(@step)) }
 }
 
 // At the same price, the offer that lasts longer wins, and then the one with fewer legs. The
