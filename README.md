@@ -16,6 +16,10 @@ also hold a price until the customer accepts it.
 - `--max-age` is how long after it was made a quote may be used. The default is `60s`.
 - `--max-holds` is how many holds may be remembered at once, from 1 up. The default is 100,000, which
   take about 50 MB.
+- `--payout-steps` rounds payouts down to what can be paid in cash, as in `CHF=5,JPY=10`. A step is a
+  whole number of its currency's smallest unit, from 1 to 10^9, and is 1 for a currency that isn't
+  named. The server exits with code 2 if the list is empty or malformed, has a step out of range, or
+  names a currency twice or one that isn't in `--currencies`.
 - `FEED_KEY` is the key that the feed signs its quotes with, of at least 16 bytes.
 
 Once it says that it's listening, publish two quotes and ask for a price, in the same bash shell:
@@ -55,7 +59,7 @@ since 1970, in UTC. An answer is good until just before its `expires`.
 | `DELIVER ID AMOUNT FROM TO` | The same, with the least to send. Rounding can make `receive` more than `AMOUNT` |
 | `HOLD ID NAME SEND\|DELIVER AMOUNT FROM TO MIN_MS` | The same as that `SEND` or `DELIVER`, from the quotes with at least `MIN_MS` left |
 | `ACCEPT ID NAME SEND RECEIVE` | `OK ID chain=FROM,…,TO amounts=N,…,N fees=N,…` |
-| `CURRENCY ID CODE` | `OK ID places=N` |
+| `CURRENCY ID CODE` | `OK ID places=N`, or `OK ID places=N step=N` if its step is above 1 |
 | `QUOTE ID BASE COUNTER BID ASK FEE_BPS BASE_FEE COUNTER_FEE QUOTED_AT EXPIRES_AT SIGNATURE` | `OK ID expires=TIME` |
 
 **Quotes.** `BID` and `ASK` are the price of one whole `BASE` in `COUNTER`, with up to nine decimal
@@ -116,12 +120,18 @@ or withdrawn until the clock catches up. **Restart the server after setting the 
 It also takes a fixed fee, which is `BASE_FEE` or `COUNTER_FEE` according to the currency that goes
 in. It converts the rest, and rounds down to a whole smallest unit.
 
+**Payout steps.** The last exchange's payout is then rounded down to a multiple of its currency's step.
+That's the `receive` of `SEND`, `DELIVER` and `HOLD`, and the last amount in a receipt. So with
+`JPY=10`, the £100.00 above buys ¥18,900. What's cut off isn't counted in `fees`, and the steps of the
+currencies that are sent or passed through don't count. Chains are compared after this rounding, but
+the limit of 10^18 applies before it.
+
 **A refusal** is `ERR ID REASON`:
 
 | Reason | Meaning |
 |-|-|
 | `no_chain` | No chain of fresh quotes joins the two currencies |
-| `unconvertible_amount` | On every chain, the amount shrinks to nothing or goes over 10^18 |
+| `unconvertible_amount` | On every chain, the amount shrinks or rounds to nothing, or goes over 10^18 |
 | `bad_request` | There are too many words, or too few, or a `HOLD` has neither `SEND` nor `DELIVER` |
 | `unknown_currency`, `same_currency` | A currency isn't in the list, or both are the same |
 | `bad_amount` | An amount isn't a whole number from 1 to 10^18 |
@@ -161,12 +171,20 @@ feed. Until a new quote or a withdrawal is read, the old quote is used.
 - A quote is fresh until it expires, except while the clock is more than two seconds behind where it
   would be if nobody had set it since the quote arrived. That's for any quote that expires within
   about 18,000 years, which is the steady clock's range.
-- An answer's amounts are exactly what its chain gives, by the rule above. No exchange pays more
+- An answer's amounts are exactly what its chain gives, by the rules above. No exchange pays more
   than its exact rate and fees would, and changing money back through the same quote never gains.
 - No chain of up to three fresh quotes, with no currency twice and no amount over 10^18, gives a
-  better price. If any such chain can carry the amount, there is an offer.
+  better price once its payout is rounded. If any such chain can carry the amount, and pay out at
+  least one step, there is an offer.
 - With the same quotes at the same instant, sending what `DELIVER` asked for delivers just what it
   said, which is at least the amount wanted.
+
+**Proved about payout steps,** from start-up until the server stops:
+- Every `receive`, held or not, and the last amount in every receipt, is a positive multiple of its
+  currency's step. No datagram changes a step.
+- The rounding never adds to a payout, and cuts off less than one step.
+- A price or a receipt uses only the step of the currency that arrives. If that's 1, chains are priced
+  and compared by just what their exchanges give.
 
 **Proved about quotes,** from start-up until the server stops:
 - A quote is never forgotten. It's only ever replaced by a newer one for the same pair, and only by
@@ -189,7 +207,8 @@ feed. Until a new quote or a withdrawal is read, the old quote is used.
 - A repeated `HOLD` gives the same answer just while the hold is open. It never shows a price from an
   expired quote, or promises over two seconds more than is left.
 - `ACCEPT` with an open hold's amounts gets a receipt, which begins and ends with those amounts. Each
-  amount and fee in it is what the held quotes give. A repeat gets the same receipt.
+  amount and fee in it is what the held quotes give, with only the last amount rounded to its step. A
+  repeat gets the same receipt.
 - A hold never becomes accepted while one of its quotes is expired, or after a withdrawal for one of
   its pairs has been accepted. No other datagram withdraws a hold that has been made, and none undoes
   a withdrawal.
@@ -209,6 +228,7 @@ written as text. They trust the system's clocks, including that the steady one n
 what the socket says of a datagram's size and sender. They know a quote's age only by its date. These
 are only tested:
 - reading requests, the list of currencies and the settings, and writing replies
+- that each currency has the step that `--payout-steps` gave it
 - the signature check itself, that it uses `FEED_KEY`, and that the key isn't printed or logged
 - the replies to `QUOTE`, to `CURRENCY` and to malformed requests, `not_private`, and which word each
   of a hold's refusals is given
@@ -221,5 +241,6 @@ are only tested:
 
 Replies to `QUOTE`, `SEND` and `DELIVER` are also compared with a slow model, over the whole range of
 rates, fees and amounts, with repeated quotes, and with the wall clock set back and ahead. So are
-those to `HOLD` and `ACCEPT`, mostly at ordinary rates. The built server is run with a quote for every
-pair of 180 currencies, and then restarted and given 100,000 holds.
+those to `HOLD` and `ACCEPT`, mostly at ordinary rates. Prices and receipts are compared with it for
+payout steps of every size too. The built server is run with a quote for every pair of 180 currencies
+and the largest step, and then restarted and given 100,000 holds.
