@@ -161,21 +161,26 @@ feed. Until a new quote or a withdrawal is read, the old quote is used.
 
 ## What's proved, and what's tested
 
+The server reads two clocks. The *wall clock* gives the date, and can be set. The *steady clock* counts
+elapsed time, and can't.
+
+The rules for prices, steps, quotes and holds are proved of the code that handles a datagram. **That
+the server runs that code for every datagram, even a repeat, and sends its reply once, is only tested.**
+
 **Proved about the prices from `SEND` and `DELIVER`,** for every set of quotes and every amount:
-- A well-formed `SEND` or `DELIVER` is answered with the best offer, or with the right reason why
-  there's none, unless that reply is too long for its sender.
+- A well-formed `SEND` or `DELIVER` is answered with the best price, or with the right reason why
+  there's none, unless the request needs more padding.
 - An answer uses only the pairs' current quotes, none of which had expired on either clock. Both
   clocks are read after the request is received.
 - An answer's `expires` is still to come when it's priced, and is exactly the earliest of its quotes'.
   However the clock is set, it promises at most two seconds more than any of them really has left.
-- A quote is fresh until it expires, except while the clock is more than two seconds behind where it
-  would be if nobody had set it since the quote arrived. That's for any quote that expires within
-  about 18,000 years, which is the steady clock's range.
+- A quote is fresh until it expires, except while the wall clock has been set back by more than two
+  seconds, in all, since the quote arrived.
 - An answer's amounts are exactly what its chain gives, by the rules above. No exchange pays more
   than its exact rate and fees would, and changing money back through the same quote never gains.
 - No chain of up to three fresh quotes, with no currency twice and no amount over 10^18, gives a
   better price once its payout is rounded. If any such chain can carry the amount, and pay out at
-  least one step, there is an offer.
+  least one step, a price is given.
 - With the same quotes at the same instant, sending what `DELIVER` asked for delivers just what it
   said, which is at least the amount wanted.
 
@@ -183,14 +188,13 @@ feed. Until a new quote or a withdrawal is read, the old quote is used.
 - Every `receive`, held or not, and the last amount in every receipt, is a positive multiple of its
   currency's step. No datagram changes a step.
 - The rounding never adds to a payout, and cuts off less than one step.
-- A price or a receipt uses only the step of the currency that arrives. If that's 1, chains are priced
-  and compared by just what their exchanges give.
+- A price or a receipt uses only the step of the currency that arrives. A step of 1 changes nothing.
 
 **Proved about quotes,** from start-up until the server stops:
 - A quote is never forgotten. It's only ever replaced by a newer one for the same pair, and only by
   a datagram that passes the signature check.
-- A quote that's dated before the start is never accepted, and changes nothing. The start is taken
-  after the server has its port, and never moves on the steady clock.
+- A quote that's dated before the server started is refused, and changes nothing. The start is a
+  fixed time on the steady clock, read after the server has its port.
 - A well-formed, signed quote takes effect if it's the pair's newest, and isn't dated before the
   start or over two seconds ahead.
 - A quote expires just when the protocol says. By the steady clock it gets exactly the time that it
@@ -199,48 +203,48 @@ feed. Until a new quote or a withdrawal is read, the old quote is used.
   its `QUOTED_AT` to its `EXPIRES_AT`. So a withdrawal's rates are never used.
 
 **Proved about holds,** from start-up until the server stops:
-- A new hold gets the best offer, as above, among the quotes with at least `MIN_MS` left on both
-  clocks. If there is one, it's only refused when `--max-holds` are remembered, and there are never
-  more. A refused `HOLD` keeps nothing.
+- A new hold gets the best price, as above, among the quotes with at least `MIN_MS` left on both
+  clocks. If there's a price, the hold is only refused when `--max-holds` holds are remembered. No more
+  than that are ever remembered, and a refused `HOLD` keeps nothing.
 - A hold is remembered until exactly five minutes after its first quote runs out on the steady clock.
   Until then, no datagram changes its terms, its price or its expiry.
-- A repeated `HOLD` gives the same answer just while the hold is open. It never shows a price from an
-  expired quote, or promises over two seconds more than is left.
+- A repeated `HOLD` gives the same price while the hold is open, and never afterwards. It never shows
+  a price from an expired quote, or promises over two seconds more than is left.
 - `ACCEPT` with an open hold's amounts gets a receipt, which begins and ends with those amounts. Each
   amount and fee in it is what the held quotes give, with only the last amount rounded to its step. A
   repeat gets the same receipt.
 - A hold never becomes accepted while one of its quotes is expired, or after a withdrawal for one of
-  its pairs has been accepted. No other datagram withdraws a hold that has been made, and none undoes
-  a withdrawal.
+  its pairs has taken effect. Nothing else withdraws a hold, so a withdrawal that's lost or refused
+  leaves it open. Nothing undoes a withdrawal.
 - While a hold is remembered, every reply that tells its ending tells the same one.
 - Only a private sender's `HOLD` or `ACCEPT` makes or accepts a hold, and neither changes a quote.
 
 **Proved about the server:**
-- A datagram gets at most one reply, which goes to its sender. Unless that's a loopback, private or
-  link-local address, the reply is no longer than the datagram. Nothing else is sent.
+- The server sends nothing but replies, and each goes to the sender of the latest datagram. Unless
+  that sender is private, the reply is no longer than the datagram, which is checked for every reply.
 - No reply depends on `FEED_KEY`, except through which datagrams pass the signature check. This
   says nothing about how long a reply takes.
-- Nothing that arrives can make the server panic. No rule above rests on a check of the server's own
-  answer at run time.
+- Nothing that arrives can make the server panic.
 
-**Where the proofs stop.** They take a request as it was parsed, and an offer or a receipt before it's
-written as text. They trust the system's clocks, including that the steady one never goes back, and
-what the socket says of a datagram's size and sender. They know a quote's age only by its date. These
-are only tested:
+**Where the proofs stop.** They trust the system's clocks, including that the steady one never goes
+back, and what the socket says of a datagram's size and sender. They know a quote's age only by its
+date. A sender is *private* if its address is loopback, private or link-local, or is a 6to4 or NAT64
+address with one of those inside it. A forged address counts too.
+
+These are only tested:
 - reading requests, the list of currencies and the settings, and writing replies
 - that each currency has the step that `--payout-steps` gave it
 - the signature check itself, that it uses `FEED_KEY`, and that the key isn't printed or logged
-- the replies to `QUOTE`, to `CURRENCY` and to malformed requests, `not_private`, and which word each
-  of a hold's refusals is given
+- the replies to `QUOTE`, to `CURRENCY` and to malformed requests, and which reason a refused `HOLD` or
+  `ACCEPT` gives
 - that a new hold isn't affected by a withdrawal from before it was made
 - how ties are broken
-- that the loop answers each request it receives, that a private sender needs no padding, and that
-  200 bytes are enough for a public one
+- that a private sender needs no padding, and that 200 bytes are enough for a public one
 - that the start is no later than when the server says that it's listening
 - starting, stopping, and what happens when the socket fails
 
-Replies to `QUOTE`, `SEND` and `DELIVER` are also compared with a slow model, over the whole range of
-rates, fees and amounts, with repeated quotes, and with the wall clock set back and ahead. So are
-those to `HOLD` and `ACCEPT`, mostly at ordinary rates. Prices and receipts are compared with it for
-payout steps of every size too. The built server is run with a quote for every pair of 180 currencies
-and the largest step, and then restarted and given 100,000 holds.
+Tests also compare the replies to `QUOTE`, `SEND` and `DELIVER` with a slow, simple model, over the
+whole range of rates, fees, amounts and payout steps, with repeated quotes, and with the wall clock set
+back and ahead. They do the same for `HOLD` and `ACCEPT`, mostly at ordinary rates. The built server is
+run with a quote for every pair of 180 currencies and the largest step, and then restarted and given
+100,000 holds.
