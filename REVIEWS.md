@@ -53,3 +53,55 @@ The committed code has neither, and README.md now says that these parts are only
 - Sending the last reply again for a repeated datagram, which gave a price after it had expired. No
   claim says that a reply was worked out for the latest datagram.
 - Replying twice after a datagram that got no reply. The claim only compares the totals.
+
+## 2027-01-09, of 2bca0b3
+A second review of the same code, where the first didn't look. **No bug was found.**
+
+### What I tried
+On the release build, unless it says otherwise:
+- About 620,000 `QUOTE`, `HOLD` and `ACCEPT` datagrams that were dropped, repeated, delayed and reordered,
+  with 11 kills and restarts among them, against a separate model in exact fractions. Every reply
+  agreed. I left out the holds that were asked about at the very instant of an expiry.
+- 1.2 million `HOLD` requests over nine minutes at the limit of holds, with names and places used again
+  once they were forgotten. None was forgotten early or late, and memory didn't grow.
+- 30,000 spellings of a rate, with exponents, signs, long runs of zeros and values that would wrap.
+  Expiries and maximum ages of up to 18,000 years. Tabs, line ends and verbs as ids and names.
+- All 17,576 currency codes, each with a step. Every pair of 500 currencies, with all chains tied (29 ms
+  a price). A million holds with names that are nearly alike (4 seconds, 380 MB).
+- A pause of 35 seconds with quotes, a withdrawal and acceptances waiting. Listening on `::1`. A list of
+  currencies that's cut short, reached through a link, or replaced while in use.
+- In tests that I didn't commit: senders from other IPv4 ranges, and clocks that are an hour out.
+
+I didn't try listening on every interface, since servers had to stay on the loopback address.
+
+### More gaps for the owner to decide
+README.md or NOTES.md allows each of these too. They're numbered on from the first review's, and the
+worst comes first.
+
+8. **A quote that was refused as `dated_in_future` takes effect if a copy comes later.** Quote EUR/USD at
+   `10.8 10.9`, dated 5 seconds ahead, and it's refused. Withdraw the pair and quote `1.08 1.09`, and both
+   get `OK`. Three seconds later, send the first datagram again, which needs no key. It gets `OK`, a
+   hold on it is accepted at `amounts=10000,108000`, and the feed's next quote and withdrawal get
+   `superseded`. The feed was only told that the rate had been refused. Likewise, with the server's clock
+   an hour slow, a 10-second quote that's replayed an hour later gets a receipt.
+   *Should a quote that has been refused stay refused?*
+9. **A feed whose clock gets over two seconds ahead can't withdraw anything.** Quote `10.8 10.9` and hold
+   it, and then date each withdrawal 3 seconds ahead. Ten of them, dated afresh as README.md advises, all
+   got `dated_in_future`. `SEND` still gave that rate, and `ACCEPT` got a receipt for it.
+   *Should a signed withdrawal end holds even when it's dated ahead?*
+10. **One name can be accepted twice with no restart.** Hold and accept `pay-1` on a 1-second quote. After
+    302 seconds, with the pair quoted again at the same rate, the same two datagrams get a second
+    receipt that's just like the first. A client that retries after an outage can't tell that it has made
+    two deals. *Should a `HOLD` carry a date, so that an old one can be refused?*
+11. **A datagram that only claims a private address can accept a hold.** `10000` and `10800` came from a
+    public sender's `SEND`, and `ACCEPT a h1 10000 10800` from an address that had sent nothing before got
+    the receipt. A forger needs only the name, and no reply. Meanwhile a client at `100.64.0.7`, in a range
+    that some VPNs and clusters use, gets `not_private`, and no setting changes that.
+    *Should `HOLD` and `ACCEPT` be signed, as quotes are?*
+12. **One quote made while both clocks are ahead shuts its pair until that time comes.** Set both an hour
+    ahead, quote EUR/USD, and put them right. After 59 minutes, a new quote still gets `superseded`, and
+    `SEND` gets `no_chain`. The cure is a restart, which loses every receipt (gap 3).
+    *Should a quote that's unused for this reason still supersede others?*
+13. **A withdrawal whose times differ by a millisecond looks as if it worked.** A feed that reads its clock
+    once for each time can send one. It gets `OK`, and `SEND` then gets `no_chain`, but a hold at the
+    mistaken rate is still accepted. *Should the reply say that a quote was taken as a withdrawal?*
