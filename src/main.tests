@@ -493,6 +493,51 @@ test "when clients accept a hold just as the feed withdraws it, they're all told
   })
 }
 
+fn hold_euros(name: Str) -> Text { ask("HOLD a {name} SEND 10000 EUR USD 0") }
+
+// Whether this reply offers so many cents for 100 euros.
+fn gives(reply: Str, cents: Int) -> Bool { reply.starts_with("OK a send=10000 receive={cents} ") }
+
+const mistaken_rate = "EUR USD 10.8 10.9 0 0 0"
+const right_rate = "EUR USD 1.08 1.09 0 0 0"
+
+test "a withdrawal that's overtaken ends the holds on earlier quotes, and no others" {
+  with_server(() => {
+    wait(3s)
+    now = Clock.now()
+    expect ask(quote_datagram(mistaken_rate, now - 30ms, 60s)).starts_with("OK q ")
+    for name in ["h1", "h2"] { expect gives(hold_euros(name), 108_000) }
+    receipt = "OK a chain=EUR,USD amounts=10000,108000 fees=0\n"
+    expect ask("ACCEPT a h2 10000 108000") == receipt
+    expect ask(quote_datagram(right_rate, now - 10ms, 60s)).starts_with("OK q ")
+    expect gives(hold_euros("h3"), 10_800)
+
+    expect ask(quote_datagram("USD EUR 1 1 0 0 0", now - 20ms, 0s)) == "ERR q superseded\n"
+    expect ask("ACCEPT a h1 10000 108000") == "ERR a withdrawn\n"
+    expect hold_euros("h1") == "ERR a withdrawn\n"
+    expect ask("ACCEPT a h2 10000 108000") == receipt
+    expect ask("ACCEPT a h3 10000 10800") == "OK a chain=EUR,USD amounts=10000,10800 fees=0\n"
+    expect gives(ask("SEND a 10000 EUR USD"), 10_800)
+  })
+}
+
+test "a withdrawal takes the place of a quote with its own date, and of no later one" {
+  with_server(() => {
+    wait(3s)
+    now = Clock.now()
+    quote = quote_datagram(mistaken_rate, now, 60s)
+    expect ask(quote).starts_with("OK q ")
+    expect gives(hold_euros("h1"), 108_000)
+    expect ask(quote_datagram(mistaken_rate, now - 1ms, 0s)) == "ERR q superseded\n"
+    expect gives(hold_euros("h1"), 108_000)
+
+    expect ask(quote_datagram(mistaken_rate, now, 0s)) == "OK q expires={now.ms()}\n"
+    expect ask("SEND a 10000 EUR USD") == "ERR a no_chain\n"
+    expect ask("ACCEPT a h1 10000 108000") == "ERR a withdrawn\n"
+    expect ask(quote) == "ERR q superseded\n"
+  })
+}
+
 test "a malformed acceptance is refused with the first reason that applies" {
   with_server(() => {
     for (arguments, reason) in [
