@@ -99,8 +99,7 @@ pub fn Book.publish(edit self, quote: Quote, now: Now) -> Moment fails Rejection
 
   // An earlier run may have replaced or withdrawn a quote from before the start, so none is
   // accepted. Dates are in whole milliseconds.
-  spec time_running = now.steady - old @started
-  spec predates_start = quote.quoted_at.ms() < (now.wall - time_running).ms()
+  spec predates_start = (old self).predates_start(quote, now)
   claim (fails :before_start) == predates_start
 
   // A quote is accepted if it's the newest, and is from neither before the start nor the future.
@@ -132,14 +131,20 @@ pub fn Book.publish(edit self, quote: Quote, now: Now) -> Moment fails Rejection
       or (leg.expiry.at <= now.wall + allowed and leg.expiry.deadline <= now.steady + allowed)
   }
 
-  // A withdrawal that gets through covers all of its pair's quotes so far. Nothing else withdraws a
-  // quote, and nothing undoes a withdrawal.
-  spec pair = (quote.base.code, quote.counter.code)
+  // Whatever its reply, a withdrawal covers its pair's quotes up to its date, including any that
+  // are still on their way. Nothing else withdraws a quote, and nothing undoes a withdrawal.
   claim every leg: Leg {
-    if (old self).has_reached(leg) {
-      is_for_pair = (leg.from, leg.to) == pair or (leg.to, leg.from) == pair
-      withdraws = succeeds and quote.expires_at == quote.quoted_at and is_for_pair
-      @has_withdrawn(leg) == ((old self).has_withdrawn(leg) or withdraws)
+    @has_withdrawn(leg) == ((old self).has_withdrawn(leg) or (old self).withdraws(leg, quote, now))
+  }
+
+  // It leaves a later-dated quote alone, and takes the place of any other.
+  claim if (old self).withdrawal_date(quote, now) is some(date) {
+    if previous is some(later) and later.quoted_at > date {
+      fails and identical(@legs, old @legs)
+    } else {
+      succeeds
+        and @legs.get((quote.base.code, quote.counter.code)) is some(current)
+        and (current.quoted_at, current.lifetime) == (date, 0s)
     }
   }
 
@@ -194,4 +199,24 @@ fn Book.holds(self, quote: Quote, lifetime: Duration) -> Bool {
   selling.exchange == quote.selling_base()
     and buying.exchange == quote.buying_base()
     and [selling, buying].all(leg => leg.quoted_at == quote.quoted_at and leg.lifetime == lifetime)
+}
+
+// The rest is only for claims.
+
+spec fn Book.predates_start(self, quote: Quote, now: Now) -> Bool {
+  time_running = now.steady - @started
+  quote.quoted_at.ms() < (now.wall - time_running).ms()
+}
+
+// The date that this counts with as a withdrawal, or none if it isn't one that counts.
+spec fn Book.withdrawal_date(self, quote: Quote, now: Now) -> Moment? {
+  if quote.expires_at != quote.quoted_at or @predates_start(quote, now) { return none }
+  if quote.quoted_at > now.wall + 2s { none } else { quote.quoted_at }
+}
+
+// Whether this quote, arriving now, is a withdrawal that covers the leg.
+pub spec fn Book.withdraws(self, leg: Leg, quote: Quote, now: Now) -> Bool {
+  pair = (quote.base.code, quote.counter.code)
+  is_for_pair = (leg.from, leg.to) == pair or (leg.to, leg.from) == pair
+  is_for_pair and @withdrawal_date(quote, now) is some(date) and leg.quoted_at <= date
 }

@@ -256,11 +256,6 @@ spec fn Holds.differs_only_in(self, name: Str, earlier: Holds, now: Now) -> Bool
   }
 }
 
-// Whether any hold, even a forgotten one, has this leg.
-pub spec fn Holds.has_leg(self, leg: Leg) -> Bool {
-  any _, hold in @by_name { hold.offer.legs.has(leg) }
-}
-
 // Each hold has the step of the currency that arrives.
 pub spec fn Holds.has_steps_of(self, currencies: Currencies) -> Bool {
   every _, hold in @by_name { hold.order.step == currencies.step_of(hold.order.to) }

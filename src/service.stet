@@ -7,6 +7,7 @@ import ./exchange { Amount }
 import ./holds { HoldRefusal, Holds, MaxHolds }
 import ./pricing { Goal, Order }
 import ./protocol { Refusal, Request }
+import ./quote { Quote }
 
 pub type Service {
   currencies: Currencies,
@@ -77,12 +78,11 @@ pub fn Service.respond(
   claim @holds.follows(old @holds, now)
   claim @holds.max_holds == old @holds.max_holds
 
-  // A held quote counts as withdrawn from just when the book takes a withdrawal for its pair.
+  // A quote counts as withdrawn from just when a signed withdrawal that covers it arrives.
+  spec signed_quote = (old self).quote_in(datagram)
   claim every leg: Leg {
-    if (old @holds).has_leg(leg) {
-      @book.has_withdrawn(leg)
-        == ((old @book).has_withdrawn(leg) or (old self).is_withdrawal_of(leg, datagram, now))
-    }
+    is_covered = signed_quote is some(quote) and (old @book).withdraws(leg, quote, now)
+    @book.has_withdrawn(leg) == ((old @book).has_withdrawn(leg) or is_covered)
   }
 
   // A private sender's well-formed `HOLD` or `ACCEPT` is given to the holds, and gets their answer.
@@ -223,24 +223,20 @@ fn Service.reply_to(self, id: Str, order: Order, now: Now) -> Text {
   protocol.ok_reply(id, protocol.offer_fields(order, offer))
 }
 
+// The well-formed quote that the feed signed, if this is one.
+fn Service.quote_in(self, datagram: [u8]) -> Quote? {
+  request = try protocol.parse_request(datagram)
+  if request.verb is not :quote or not @feed_key.has_signed(datagram) { return none }
+  protocol.parse_quote(request.arguments, @currencies) catch _ { return none }
+}
+
 fn Service.book_after(self, datagram: [u8], now: Now) -> Book {
   var book = copy @book
-  request = protocol.parse_request(datagram) else return book
-  if request.verb is :quote and @feed_key.has_signed(datagram) {
-    _ = book.publish(protocol.parse_quote(request.arguments, @currencies), now) catch _ {}
+  if @quote_in(datagram) is some(quote) {
+    _ = book.publish(quote, now) catch _ {}
   }
 
   book
-}
-
-fn Service.is_withdrawal_of(self, leg: Leg, datagram: [u8], now: Now) -> Bool {
-  request = protocol.parse_request(datagram) else return false
-  if request.verb is not :quote or not @feed_key.has_signed(datagram) { return false }
-  quote = protocol.parse_quote(request.arguments, @currencies) catch _ { return false }
-  var book = copy @book
-  _ = book.publish(quote, now) catch _ { return false }
-  pair = (quote.base.code, quote.counter.code)
-  quote.expires_at == quote.quoted_at and ((leg.from, leg.to) == pair or (leg.to, leg.from) == pair)
 }
 
 // The holds after a well-formed `HOLD` or `ACCEPT`, and the reply to it.

@@ -96,8 +96,8 @@ fn Terms.is_reversible(self) -> Bool {
 // how far the clock has been set back since each quote arrived.
 data Accepted { quote: Published, expires_ms: Int, left_ms: Int, behind_ms: Int = 0 }
 
-// `quotes` are positions in the model's list. Where the server compares dates, the model marks a
-// hold as the withdrawal arrives.
+// `quotes` are positions in the model's list. Where the server keeps a date for each pair, the
+// model marks a hold as the withdrawal arrives.
 data Held {
   terms: HoldTerms,
   quotes: List<Int>,
@@ -142,26 +142,31 @@ fn Model.latest(self, a: Money, b: Money) -> Accepted? {
 
 // Returns the reply to the feed.
 fn Model.publish(edit self, quote: Published) -> Text {
-  reply = @take_quote(quote)
-  if reply.starts_with("OK") and quote.terms.lifetime_ms == 0 {
-    for _, edit hold in @holds {
-      if hold.quotes.any(at => @accepted[at].joins(quote.terms.base, quote.terms.counter)) {
-        hold.is_withdrawn = true
-      }
-    }
-  }
-
-  reply
-}
-
-fn Model.take_quote(edit self, quote: Published) -> Text {
   if quote.terms.base == quote.terms.counter { return "ERR q same_currency\n" }
   if quote.quoted_ms < @wall_ms - @elapsed_ms { return "ERR q before_start\n" }
   if quote.quoted_ms > @wall_ms + 2_000 { return "ERR q dated_in_future\n" }
-  held = @latest(quote.terms.base, quote.terms.counter)
-  if held is some(rival) and rival.quote.quoted_ms >= quote.quoted_ms {
-    if not quote.repeats(rival.quote) { return "ERR q superseded\n" }
-    return "OK q expires={rival.expires_ms}\n"
+  @take_quote(quote)
+}
+
+fn Model.end_holds(edit self, withdrawal: Published) {
+  for _, edit hold in @holds {
+    for at in hold.quotes {
+      used = @accepted[at]
+      is_for_pair = used.joins(withdrawal.terms.base, withdrawal.terms.counter)
+      if is_for_pair and used.quote.quoted_ms <= withdrawal.quoted_ms { hold.is_withdrawn = true }
+    }
+  }
+}
+
+fn Model.take_quote(edit self, quote: Published) -> Text {
+  is_withdrawal = quote.terms.lifetime_ms == 0
+  if is_withdrawal { @end_holds(quote) }
+  if @latest(quote.terms.base, quote.terms.counter) is some(rival) {
+    if quote.repeats(rival.quote) { return "OK q expires={rival.expires_ms}\n" }
+    if rival.quote.quoted_ms > quote.quoted_ms { return "ERR q superseded\n" }
+    if rival.quote.quoted_ms == quote.quoted_ms and not is_withdrawal {
+      return "ERR q superseded\n"
+    }
   }
 
   expires_ms = quote.expires_ms() - max(quote.quoted_ms - @wall_ms, 0)
