@@ -20,14 +20,16 @@ None.
 7. A quote is never used for longer than it was meant to last, so a withdrawal never gives a price.
 8. A quote dated before the server started is never accepted.
 9. When I accept a hold, I get exactly the amounts that it showed, whatever has been quoted since.
-10. A hold never becomes accepted while one of its quotes is expired, or after one of its pairs is
-    withdrawn.
+10. A hold never becomes accepted while one of its quotes is expired. Once a withdrawal counts, no
+    hold on its pair's quotes up to its date becomes accepted, in whatever order the datagrams
+    arrived. A receipt already given stands.
 11. While a hold is remembered, I'm never told two different endings for it, however datagrams are
     repeated or delayed.
 12. Every amount that I'm told will arrive, in a price or a receipt, is a positive multiple of its
     currency's step.
 13. Only the step of the currency that arrives counts. If that's 1, my prices and receipts are just as
     they'd be with no steps, whatever I send or pass through.
+14. A withdrawal never takes away a later-dated quote, or ends a hold for using one.
 
 ## Other rules
 - There's one signed feed, with one quote for each pair, so rival dealers' quotes aren't compared.
@@ -45,9 +47,10 @@ None.
   up, so it gets `unconvertible_amount` if that's over 10^18.
 - A quote for EUR/USD and one for USD/EUR are for the same pair.
 - A quote that's made at the same time as the pair's current one gets `OK` if it has the same rates,
-  fees and lifetime (up to the maximum age), and otherwise `superseded`. Neither changes anything.
-  Turned the other way round, it only counts as the same if both quotes' rates are
-  10^(counter's places − base's places), such as 1 for EUR/USD.
+  fees and lifetime (up to the maximum age), and otherwise `superseded`, unless it's a withdrawal.
+  Neither changes anything. Turned the other way round, it only counts as the same if both quotes'
+  rates are 10^(counter's places − base's places), such as 1 for EUR/USD.
+- A withdrawal also takes the place of a different withdrawal with the same date.
 - `before_start` comes after the refusals for a bad signature or a malformed quote, and before
   `superseded`. Setting the clock ahead moves the start too, so even a repeat of the pair's current
   quote can get it.
@@ -59,7 +62,7 @@ None.
 - If the wall clock jumps ahead and then comes back, a quote is used again for whatever is left of
   its time.
 - A 6to4 or NAT64 sender counts as private if the IPv4 address inside its address is.
-- A refused withdrawal changes nothing, for quotes or for holds.
+- A withdrawal that gets any refusal but `superseded` changes nothing, for quotes or for holds.
 - Only a quote whose two times are equal is a withdrawal. One that has merely expired by the time it
   arrives ends no holds.
 - A hold's terms are compared by value, so `0100` and `100` are the same amount. Two amounts to

@@ -67,7 +67,12 @@ places. Customers sell `BASE` at the bid, and buy it at the ask. `SIGNATURE` is 
 hex, of all that comes before the space in front of it. A quote replaces the pair's older one, and
 expires at `EXPIRES_AT` or at the maximum age, whichever is first. If `QUOTED_AT` is ahead of the
 server's clock, the quote expires that much sooner, so that it's never used for longer than it was
-meant to last. To withdraw a pair, send a quote whose two times are equal.
+meant to last.
+
+**Withdrawals.** To withdraw a pair, send a quote whose two times are equal. It ends the open holds on
+every quote for that pair that's dated no later than it, whichever arrives first. It takes the place of
+the pair's current quote, even one with the same date. But if that quote is dated later, the reply is
+`superseded`, and that quote and its holds stand.
 
 **Holds.** `HOLD` uses only the quotes that have at least `MIN_MS` milliseconds left, both by the wall
 clock and in elapsed time. On `OK`, that price is held under `NAME`, which has the form of an id. All
@@ -76,15 +81,14 @@ open until it ends in one of these ways:
 - `accepted`: `ACCEPT` gave its name, and the two amounts that it showed.
 - `expired`: when it's asked about, one of its quotes would be unusable even if it hadn't been
   replaced. That includes while the clock is set back, as below.
-- `withdrawn`: since it was made, a withdrawal for one of its pairs has got `OK`. Quoting the pair
-  again doesn't undo that. If it has expired too, it's `expired`.
+- `withdrawn`: a withdrawal has covered one of its quotes, as above. Quoting the pair again doesn't
+  undo that. If it has expired too, it's `expired`.
 
 Once a reply has told how a hold ended, that's final. Repeating `HOLD` with the same terms gives the
 same answer while the hold is open, and afterwards its ending as a refusal.
 
 A newer quote changes neither a hold's amounts nor its expiry. So **the feed must withdraw a mistaken
-rate to end its holds.** It should wait for that `OK` before it sends the right rate, since a
-withdrawal that's overtaken by a later-dated quote gets `superseded`, and ends nothing.
+rate to end its holds.** It can send the right rate at once, dated later than the withdrawal.
 
 **Receipts.** `amounts` has the amount in each currency of the chain. `fees` has each exchange's
 percentage and fixed fee together, in the currency that goes in. Repeating `ACCEPT` gives the same
@@ -104,8 +108,8 @@ server has been running, rounded down to a millisecond.
 A date can't show which side of a restart a quote was made on if the clocks disagree. If the feed's
 clock is ahead and the restart is quick, or the server's clock has been set back since, an old quote
 can still be accepted, until the feed sends that pair a later-dated one. If the feed's clock is
-behind, its new quotes are refused for that long after a start. A withdrawal that's refused has no
-effect on quotes or holds, so the feed should keep sending one, dated afresh, until it gets `OK`.
+behind, its new quotes are refused for that long after a start. A withdrawal that gets `before_start`
+has no effect on quotes or holds, so the feed should keep sending one, dated afresh, until it gets `OK`.
 
 **Setting the clock back.** A quote isn't used while the server's clock is more than two seconds
 behind where it would be if nobody had set it since that quote arrived. Prices come from the
@@ -141,7 +145,7 @@ the limit of 10^18 applies before it.
 | `bad_time` | A time is malformed, the quote expires before it was made, or `MIN_MS` isn't from 0 to 86,400,000 |
 | `before_start` | `QUOTED_AT` is before the server started |
 | `dated_in_future` | `QUOTED_AT` is over two seconds ahead of the server's clock |
-| `superseded` | The pair has a different quote that's at least as new |
+| `superseded` | The pair has a later-dated quote, or a different one with the same date and this isn't a withdrawal |
 | `not_private` | The sender of a `HOLD` or an `ACCEPT` isn't on a private network. This comes before any other reason |
 | `bad_name` | `NAME` doesn't have the form of an id |
 | `name_taken` | A hold with other terms has that name |
@@ -191,8 +195,8 @@ the server runs that code for every datagram, even a repeat, and sends its reply
 - A price or a receipt uses only the step of the currency that arrives. A step of 1 changes nothing.
 
 **Proved about quotes,** from start-up until the server stops:
-- A quote is never forgotten. It's only ever replaced by a newer one for the same pair, and only by
-  a datagram that passes the signature check.
+- A quote is never forgotten. It's only ever replaced by a newer one for the same pair, or by a
+  withdrawal with its own date, and only by a datagram that passes the signature check.
 - A quote that's dated before the server started is refused, and changes nothing. The start is a
   fixed time on the steady clock, read after the server has its port.
 - A well-formed, signed quote takes effect if it's the pair's newest, and isn't dated before the
@@ -201,6 +205,8 @@ the server runs that code for every datagram, even a repeat, and sends its reply
   had left when it arrived. Neither sending it again nor setting the wall clock back adds to that.
 - However any clock is set, a quote is never used for longer than `--max-age`, or than the time from
   its `QUOTED_AT` to its `EXPIRES_AT`. So a withdrawal's rates are never used.
+- A withdrawal that counts takes the place of its pair's quote, unless that's dated later. Then it
+  changes no price.
 
 **Proved about holds,** from start-up until the server stops:
 - A new hold gets the best price, as above, among the quotes with at least `MIN_MS` left on both
@@ -213,9 +219,10 @@ the server runs that code for every datagram, even a repeat, and sends its reply
 - `ACCEPT` with an open hold's amounts gets a receipt, which begins and ends with those amounts. Each
   amount and fee in it is what the held quotes give, with only the last amount rounded to its step. A
   repeat gets the same receipt.
-- A hold never becomes accepted while one of its quotes is expired, or after a withdrawal for one of
-  its pairs has taken effect. Nothing else withdraws a hold, so a withdrawal that's lost or refused
-  leaves it open. Nothing undoes a withdrawal.
+- A hold never becomes accepted while one of its quotes is expired. Nor does it once a withdrawal has
+  counted that's for the pair of one of its quotes, and is dated no earlier than that quote, in
+  whatever order they arrived. Nothing else withdraws a hold, so it stays open if the withdrawal is
+  lost, or is dated before its quote. Nothing undoes a withdrawal.
 - While a hold is remembered, every reply that tells its ending tells the same one.
 - Only a private sender's `HOLD` or `ACCEPT` makes or accepts a hold, and neither changes a quote.
 
@@ -237,7 +244,7 @@ These are only tested:
 - the signature check itself, that it uses `FEED_KEY`, and that the key isn't printed or logged
 - the replies to `QUOTE`, to `CURRENCY` and to malformed requests, and which reason a refused `HOLD` or
   `ACCEPT` gives
-- that a new hold isn't affected by a withdrawal from before it was made
+- that a new hold isn't affected by a withdrawal that arrived before it was made
 - how ties are broken
 - that a private sender needs no padding, and that 200 bytes are enough for a public one
 - that the start is no later than when the server says that it's listening

@@ -50,6 +50,9 @@ pub type Book {
     (@withdrawals.get(key) == leg.quoted_at) == (leg.lifetime == 0s)
   }
 
+  // A withdrawal is for both directions.
+  claim every from: Code, to: Code { @withdrawals.get((from, to)) == @withdrawals.get((to, from)) }
+
   claim every method { @follows(old self) }
 
 pub type Rejection = before_start | dated_in_future | superseded
@@ -58,15 +61,18 @@ pub fn Book.new(max_age: MaxAge, started: MonotonicTime) -> Book {
   Book { max_age, started, legs: Map(), withdrawals: Map() }
 }
 
-// No pair has been forgotten since `earlier`, and any leg that has changed is newer.
+// No pair has been forgotten since `earlier`, and any leg that has changed is newer, or is a
+// withdrawal with the same date.
 pub spec fn Book.follows(self, earlier: Book) -> Bool {
   @max_age == earlier.max_age and @started == earlier.started and every key, leg in earlier.legs {
-    @legs.get(key) is some(current) and (current == leg or current.quoted_at > leg.quoted_at)
+    @legs.get(key) is some(current)
+      and current.quoted_at >= leg.quoted_at
+      and (current == leg or current.quoted_at > leg.quoted_at or current.lifetime == 0s)
   }
 }
 
-// Whether this leg's pair has been withdrawn since it was quoted, even if it had been replaced by
-// then. A pair's dates only go up, so they give the order in which its quotes were accepted.
+// Whether this leg's pair has had a withdrawal that's dated no earlier than it, whichever arrived
+// first.
 pub fn Book.has_withdrawn(self, leg: Leg) -> Bool {
   @withdrawals.get((leg.from, leg.to)) is some(date) and date >= leg.quoted_at
 }
@@ -85,7 +91,12 @@ pub fn Book.fresh_leg(self, from: Code, to: Code, now: Now, min_left: Duration =
 // A quote that has already expired still replaces an older one, which is how a feed withdraws a
 // pair. Sending the current quote again changes nothing, so the feed can retry.
 pub fn Book.publish(edit self, quote: Quote, now: Now) -> Moment fails Rejection {
-  claim if fails { identical(self, old self) }
+  // A refusal changes nothing, except that a withdrawal may still end holds.
+  claim if fails {
+    identical(self, Book { ..old self, withdrawals: @withdrawals })
+  }
+
+  claim if fails and (old self).withdrawal_date(quote, now) is none { identical(self, old self) }
   claim if succeeds { result <= min(quote.expires_at, quote.quoted_at + @max_age) }
 
   claim if succeeds {
@@ -161,10 +172,16 @@ pub fn Book.publish(edit self, quote: Quote, now: Now) -> Moment fails Rejection
   counter = quote.counter.code
   quoted_at = quote.quoted_at
   lifetime = min(quote.expires_at - quoted_at, @max_age)
-  if @legs.get((base, counter)) is some(held) and held.quoted_at >= quoted_at {
-    if @holds(quote, lifetime) { return held.expiry.at }
-    fail :superseded
+  if @holds(quote, lifetime) { return @legs[(base, counter)].expiry.at }
+
+  // This comes first, since a withdrawal ends holds even if a later quote has overtaken it.
+  if quote.is_withdrawal() {
+    latest = max(quoted_at, @withdrawals.get((base, counter)) else quoted_at)
+    @withdrawals[(base, counter)] = latest
+    @withdrawals[(counter, base)] = latest
   }
+
+  if @legs.get((base, counter)) is some(held) and not replaces(quote, held) { fail :superseded }
 
   // A quote that has arrived has been made, even if the feed's clock says that's still to come.
   made_at = min(quoted_at, now.wall)
@@ -180,12 +197,12 @@ pub fn Book.publish(edit self, quote: Quote, now: Now) -> Moment fails Rejection
 
   @legs[(base, counter)] = selling
   @legs[(counter, base)] = Leg { ..selling, from: counter, to: base, exchange: quote.buying_base() }
-  if quote.expires_at == quoted_at {
-    @withdrawals[(base, counter)] = quoted_at
-    @withdrawals[(counter, base)] = quoted_at
-  }
-
   expiry.at
+}
+
+// The later date wins, and a tie goes to a withdrawal.
+fn replaces(quote: Quote, held: Leg) -> Bool {
+  quote.quoted_at > held.quoted_at or (quote.quoted_at == held.quoted_at and quote.is_withdrawal())
 }
 
 // The millisecond in which the server started, by the wall clock as it's set now. A date that was

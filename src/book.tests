@@ -111,10 +111,18 @@ test "a withdrawal covers all of its pair's earlier quotes for good, and no late
   expect book.has_withdrawn(replaced) and not book.has_withdrawn(book.legs[pair])
 }
 
-test "a refused withdrawal, another pair's, and a quote that arrives expired withdraw nothing" {
+test "a withdrawal that arrives late doesn't undo a later-dated one" {
+  var book = book_with(second)
+  leg = book.legs[(eur.code, usd.code)]
+  _ = book.publish(withdrawal_of(first, noon + 1s), after(2s))
+  expect book.publish(withdrawal_of(first, noon), after(2s)) fails :superseded
+  expect book.has_withdrawn(leg)
+}
+
+test "an earlier withdrawal, another pair's, and a quote that arrives expired withdraw nothing" {
   var book = book_with(first)
   leg = book.legs[(eur.code, usd.code)]
-  expect book.publish(withdrawal_of(first, noon), after(5s)) fails :superseded
+  expect book.publish(withdrawal_of(first, noon - 1ms), after(5s)) fails :superseded
   expect book.publish(withdrawal_of(first, noon + 1h), after(5s)) fails :dated_in_future
   _ = book.publish(withdrawal_of(plain_quote(eur, gbp, 1, 1), noon + 1s), after(5s))
   _ = book.publish(Quote { ..second, expires_at: second.quoted_at + 1ms }, after(5s))

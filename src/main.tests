@@ -409,7 +409,7 @@ test "an accepted hold gives the amounts that it showed, and its receipt outlast
   })
 }
 
-test "a withdrawal ends its pair's holds for good, and a refused one ends none" {
+test "a withdrawal ends its pair's holds for good, and a late copy ends no newer one" {
   with_server(() => {
     hold_quick_and_slow()
     _ = publish("GBP USD 1.26 1.27 0 0 0", lifetime: 60s)

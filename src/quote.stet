@@ -22,6 +22,8 @@ pub data Quote {
   expires_at: Moment,
 } where base.code != counter.code, bid <= ask, quoted_at <= expires_at
 
+pub fn Quote.is_withdrawal(self) -> Bool { @expires_at == @quoted_at }
+
 // The exchange for a customer who pays in the base currency.
 pub fn Quote.selling_base(self) -> Exchange {
   claim result.fee_bps == @fee_bps and result.fixed_fee == @base_fee
