@@ -538,6 +538,31 @@ test "a withdrawal takes the place of a quote with its own date, and of no later
   })
 }
 
+fn with_capital_signature(datagram: Str) -> Text {
+  (message, some(signature)) = datagram.cut_last(' ') else panic("it's signed")
+  "{message} {signature.upper_ascii()}"
+}
+
+test "a quote that was dated in the future is refused again once its time has come" {
+  with_server(() => {
+    wait(3s)
+    began = Clock.now()
+    refused = quote_datagram(mistaken_rate, began + 5s, 60s)
+    expect ask(refused) == "ERR q dated_in_future\n"
+    _ = publish(right_rate, lifetime: 60s)
+    for elapsed in [4s, 6s] {
+      wait(began + elapsed - Clock.now())
+      for datagram in [refused, "{refused.trim_end()}   ", with_capital_signature(refused)] {
+        expect ask(datagram) == "ERR q dated_in_future\n"
+        expect gives(ask("SEND a 10000 EUR USD"), 10_800)
+      }
+    }
+
+    expect ask(quote_datagram("EUR USD 1.07 1.08 0 0 0", began + 5s, 60s)).starts_with("OK q ")
+    expect gives(ask("SEND a 10000 EUR USD"), 10_700)
+  })
+}
+
 test "a malformed acceptance is refused with the first reason that applies" {
   with_server(() => {
     for (arguments, reason) in [
