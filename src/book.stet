@@ -218,6 +218,25 @@ fn Book.holds(self, quote: Quote, lifetime: Duration) -> Bool {
     and [selling, buying].all(leg => leg.quoted_at == quote.quoted_at and leg.lifetime == lifetime)
 }
 
+// Once the feed has been told that a quote is from the future, a copy is refused too and changes
+// nothing, whatever the clocks say when it comes.
+pub fn Book.keeps_refusing(edit self, quote: Quote, now: Now, later: Now) -> ProofOnly<Bool>
+    fails nothing {
+  claim result
+
+  _ = @publish(quote, now) catch rejection {
+    if rejection is not :dated_in_future { return proof_only(true) }
+    before = copy self
+    _ = @publish(quote, later) catch again {
+      return proof_only(again is not :superseded and identical(self, before))
+    }
+
+    return proof_only(false)
+  }
+
+  proof_only(true)
+}
+
 // The rest is only for claims.
 
 spec fn Book.predates_start(self, quote: Quote, now: Now) -> Bool {

@@ -88,6 +88,14 @@ fn Published.repeats(self, other: Published) -> Bool {
   }
 }
 
+// Whether the two have the same currencies, rates, fees and times, however they're written.
+fn Published.is_copy_of(self, other: Published) -> Bool {
+  (a, b) = (@terms, other.terms)
+  (a.base, a.counter, a.bid(), a.ask()) == (b.base, b.counter, b.bid(), b.ask())
+    and (a.fee_bps, a.base_fee, a.counter_fee) == (b.fee_bps, b.base_fee, b.counter_fee)
+    and (@quoted_ms, a.lifetime_ms) == (other.quoted_ms, b.lifetime_ms)
+}
+
 fn Terms.is_reversible(self) -> Bool {
   @bid() == @ask() and @bid() == 10.pow(9 + @counter.places - @base.places)
 }
@@ -110,6 +118,7 @@ data Held {
 
 data Model {
   accepted: List<Accepted> = [],
+  from_the_future: List<Published> = [],  // No run here has enough for one to be forgotten.
   holds: Map<Int, Held> = Map(),
   wall_ms: Int = 1_800_000_000_000,
   elapsed_ms: Int,  // since the server started
@@ -144,8 +153,10 @@ fn Model.latest(self, a: Money, b: Money) -> Accepted? {
 fn Model.publish(edit self, quote: Published) -> Text {
   if quote.terms.base == quote.terms.counter { return "ERR q same_currency\n" }
   if quote.quoted_ms < @wall_ms - @elapsed_ms { return "ERR q before_start\n" }
-  if quote.quoted_ms > @wall_ms + 2_000 { return "ERR q dated_in_future\n" }
-  @take_quote(quote)
+  if @from_the_future.any(refused => quote.is_copy_of(refused)) { return "ERR q dated_in_future\n" }
+  if quote.quoted_ms <= @wall_ms + 2_000 { return @take_quote(quote) }
+  @from_the_future.push(quote)
+  "ERR q dated_in_future\n"
 }
 
 fn Model.end_holds(edit self, withdrawal: Published) {
