@@ -30,6 +30,8 @@ None.
 13. Only the step of the currency that arrives counts. If that's 1, my prices and receipts are just as
     they'd be with no steps, whatever I send or pass through.
 14. A withdrawal never takes away a later-dated quote, or ends a hold for using one.
+15. While a quote or withdrawal that got `dated_in_future` is remembered, no copy of it changes a price
+    or a hold.
 
 ## Other rules
 - There's one signed feed, with one quote for each pair, so rival dealers' quotes aren't compared.
@@ -52,8 +54,12 @@ None.
   rates are 10^(counter's places − base's places), such as 1 for EUR/USD.
 - A withdrawal also takes the place of a different withdrawal with the same date.
 - `before_start` comes after the refusals for a bad signature or a malformed quote, and before
-  `superseded`. Setting the clock ahead moves the start too, so even a repeat of the pair's current
-  quote can get it.
+  `dated_in_future` and `superseded`. Setting the clock ahead moves the start too, so even a repeat of
+  the pair's current quote can get it.
+- A copy of a quote that got `dated_in_future` gets that again, in place of `superseded` or `OK`. That
+  holds even for the pair's current quote, if a repeat was refused while the clock was set back.
+- Refused quotes are compared by value, with the currencies in the same order and with `EXPIRES_AT` as
+  it was sent. They're forgotten in the order of their first refusals, so a copy doesn't renew one.
 - A quote's expiry is rounded down to a whole millisecond.
 - A newer quote replaces an older one even if it has expired by the time it arrives. It gets `OK`,
   with an `expires` that has passed.

@@ -74,6 +74,15 @@ every quote for that pair that's dated no later than it, whichever arrives first
 the pair's current quote, even one with the same date. But if that quote is dated later, the reply is
 `superseded`, and that quote and its holds stand.
 
+**Dates in the future.** A quote or a withdrawal that's dated over two seconds ahead of the server's
+clock gets `dated_in_future`. So does any later one with the same currencies, rates, fees and times,
+even once its date has come, and that copy changes nothing. This has three limits:
+- The server remembers only the latest 100,000 different ones, which take about 30 MB.
+- A restart forgets them.
+- It can't know about one that it never received.
+
+In those cases a copy is taken for a new quote or withdrawal, and anyone can send one.
+
 **Holds.** `HOLD` uses only the quotes that have at least `MIN_MS` milliseconds left, both by the wall
 clock and in elapsed time. On `OK`, that price is held under `NAME`, which has the form of an id. All
 clients share the names. Only a sender on a private network may use `HOLD` and `ACCEPT`. A hold is
@@ -144,7 +153,7 @@ the limit of 10^18 applies before it.
 | `bad_fee` | `FEE_BPS` isn't from 0 to 9999, or a fixed fee isn't from 0 to 10^18 |
 | `bad_time` | A time is malformed, the quote expires before it was made, or `MIN_MS` isn't from 0 to 86,400,000 |
 | `before_start` | `QUOTED_AT` is before the server started |
-| `dated_in_future` | `QUOTED_AT` is over two seconds ahead of the server's clock |
+| `dated_in_future` | `QUOTED_AT` is over two seconds ahead of the server's clock, or this is a copy of a quote that was refused for that |
 | `superseded` | The pair has a later-dated quote, or a different one with the same date and this isn't a withdrawal |
 | `not_private` | The sender of a `HOLD` or an `ACCEPT` isn't on a private network. This comes before any other reason |
 | `bad_name` | `NAME` doesn't have the form of an id |
@@ -199,8 +208,10 @@ the server runs that code for every datagram, even a repeat, and sends its reply
   withdrawal with its own date, and only by a datagram that passes the signature check.
 - A quote that's dated before the server started is refused, and changes nothing. The start is a
   fixed time on the steady clock, read after the server has its port.
-- A well-formed, signed quote takes effect if it's the pair's newest, and isn't dated before the
-  start or over two seconds ahead.
+- A well-formed, signed quote takes effect if it's the pair's newest, isn't dated before the start or
+  over two seconds ahead, and isn't a copy of one that's remembered as `dated_in_future`.
+- The latest 100,000 different quotes and withdrawals that got `dated_in_future` are remembered. A
+  copy of one is refused, and changes no price and no hold.
 - A quote expires just when the protocol says. By the steady clock it gets exactly the time that it
   had left when it arrived. Neither sending it again nor setting the wall clock back adds to that.
 - However any clock is set, a quote is never used for longer than `--max-age`, or than the time from

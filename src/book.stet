@@ -3,6 +3,7 @@ import ./currency { Code }
 import ./exchange { Exchange }
 import ./expiry { Expiry, Now }
 import ./quote { Quote }
+import ./refused { RefusedQuotes }
 
 // How far the feed's clock may be ahead of ours. A quote from further ahead would shut out every
 // honest quote until its time came.
@@ -29,6 +30,7 @@ pub type Book {
 
   // The date of each pair's latest withdrawal, which outlasts any newer quote.
   pub readonly withdrawals: Map<(Code, Code), Moment>,
+  pub readonly refused: RefusedQuotes,  // those that got `dated_in_future`
 }
   claim every key, leg in @legs { key == (leg.from, leg.to) and leg.from != leg.to }
   claim every _, leg in @legs {
@@ -58,7 +60,7 @@ pub type Book {
 pub type Rejection = before_start | dated_in_future | superseded
 
 pub fn Book.new(max_age: MaxAge, started: MonotonicTime) -> Book {
-  Book { max_age, started, legs: Map(), withdrawals: Map() }
+  Book { max_age, started, legs: Map(), withdrawals: Map(), refused: RefusedQuotes() }
 }
 
 // No pair has been forgotten since `earlier`, and any leg that has changed is newer, or is a
@@ -91,12 +93,12 @@ pub fn Book.fresh_leg(self, from: Code, to: Code, now: Now, min_left: Duration =
 // A quote that has already expired still replaces an older one, which is how a feed withdraws a
 // pair. Sending the current quote again changes nothing, so the feed can retry.
 pub fn Book.publish(edit self, quote: Quote, now: Now) -> Moment fails Rejection {
-  // A refusal changes nothing, except that a withdrawal may still end holds.
-  claim if fails {
-    identical(self, Book { ..old self, withdrawals: @withdrawals })
+  // A refusal changes no price, and only a withdrawal's may end holds.
+  claim if fails { identical(@legs, old @legs) }
+  claim if fails and (old self).withdrawal_date(quote, now) is none {
+    identical(self, Book { ..old self, refused: @refused })
   }
 
-  claim if fails and (old self).withdrawal_date(quote, now) is none { identical(self, old self) }
   claim if succeeds { result <= min(quote.expires_at, quote.quoted_at + @max_age) }
 
   claim if succeeds {
@@ -113,14 +115,21 @@ pub fn Book.publish(edit self, quote: Quote, now: Now) -> Moment fails Rejection
   spec predates_start = (old self).predates_start(quote, now)
   claim (fails :before_start) == predates_start
 
-  // A quote is accepted if it's the newest, and is from neither before the start nor the future.
+  // A quote from the future is refused, and so is any copy while it's among the latest 100,000.
+  spec is_ahead = quote.quoted_at > now.wall + 2s
+  spec was_refused = (old @refused).list().has(quote)
+  claim (fails :dated_in_future) == ((is_ahead or was_refused) and not predates_start)
+  claim if was_refused or predates_start { identical(self, old self) }
+  claim if fails :dated_in_future and not was_refused {
+    @refused.list() == ((old @refused).list() + [quote]).last_items(100_000)
+  } else {
+    identical(@refused, old @refused)
+  }
+
+  // Any other quote is accepted if it's the newest, and isn't from before the start.
   spec previous = (old @legs).get((quote.base.code, quote.counter.code))
   spec is_newest = previous is none or (previous is some(leg) and leg.quoted_at < quote.quoted_at)
-  claim if quote.quoted_at > now.wall + 2s {
-    fails
-  } else if is_newest and not predates_start {
-    succeeds
-  }
+  claim if is_newest and not (predates_start or is_ahead or was_refused) { succeeds }
 
   // A new quote expires at the feed's time or at the maximum age, less however far ahead it's
   // dated.
@@ -167,7 +176,12 @@ pub fn Book.publish(edit self, quote: Quote, now: Now) -> Moment fails Rejection
   }
 
   if quote.quoted_at < @start(now) { fail :before_start }
-  if quote.quoted_at > now.wall + max_clock_skew { fail :dated_in_future }
+  if @refused.has(quote) { fail :dated_in_future }
+  if quote.quoted_at > now.wall + max_clock_skew {
+    @refused.add(quote)
+    fail :dated_in_future
+  }
+
   base = quote.base.code
   counter = quote.counter.code
   quoted_at = quote.quoted_at
@@ -246,7 +260,8 @@ spec fn Book.predates_start(self, quote: Quote, now: Now) -> Bool {
 
 // The date that this counts with as a withdrawal, or none if it isn't one that counts.
 spec fn Book.withdrawal_date(self, quote: Quote, now: Now) -> Moment? {
-  if quote.expires_at != quote.quoted_at or @predates_start(quote, now) { return none }
+  if quote.expires_at != quote.quoted_at { return none }
+  if @predates_start(quote, now) or @refused.list().has(quote) { return none }
   if quote.quoted_at > now.wall + 2s { none } else { quote.quoted_at }
 }
 

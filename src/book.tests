@@ -139,7 +139,47 @@ test "a quote may be dated in the millisecond of the start, and no earlier, howe
 }
 
 test "the feed's clock may be two seconds ahead, and no more" {
+  var too_early = new_book(), in_time = new_book()
+  expect too_early.publish(first, after(-2s - 1us)) fails :dated_in_future
+  expect in_time.publish(first, after(-2s)) == noon + 28s
+}
+
+test "a copy of a quote from the future is refused for that after `before_start`, and before `superseded`" {
   var book = new_book()
-  expect book.publish(first, after(-2s - 1us)) fails :dated_in_future
-  expect book.publish(first, after(-2s)) == noon + 28s
+  expect book.publish(first, after(-5s)) fails :dated_in_future
+  _ = book.publish(second, after(1s))
+  expect book.publish(first, after(1s)) fails :dated_in_future
+  expect book.publish(first, set_back(after(1s), -2h)) fails :before_start
+}
+
+test "a quote that differs in any way from a refused one isn't a copy" {
+  var book = new_book(max_age: 10s)
+  expect book.publish(first, after(-5s)) fails :dated_in_future
+  other = each(
+    Quote { ..first, base: gbp },
+    Quote { ..first, counter: gbp },
+    Quote { ..first, base: usd, counter: eur },
+    Quote { ..first, bid: 1.07 },
+    Quote { ..first, ask: 1.11 },
+    Quote { ..first, fee_bps: 1 },
+    Quote { ..first, base_fee: 1 },
+    Quote { ..first, counter_fee: 1 },
+    Quote { ..first, quoted_at: noon + 1ms },
+    Quote { ..first, expires_at: noon + 31s },
+  )
+
+  expect book.publish(other, after(1s)) == other.quoted_at + 10s
+}
+
+test "the latest 100,000 quotes from the future are remembered, and a copy doesn't change which" {
+  var book = new_book()
+  for base_fee in 0..100_000 {
+    expect book.publish(Quote { ..first, base_fee }, after(-5s)) fails :dated_in_future
+  }
+
+  expect book.publish(first, after(-5s)) fails :dated_in_future
+  expect book.publish(first, after(0s)) fails :dated_in_future
+  expect book.publish(Quote { ..first, base_fee: 100_000 }, after(-5s)) fails :dated_in_future
+  expect book.publish(Quote { ..first, base_fee: 1 }, after(0s)) fails :dated_in_future
+  expect book.publish(first, after(0s)) == noon + 30s
 }

@@ -563,6 +563,21 @@ test "a quote that was dated in the future is refused again once its time has co
   })
 }
 
+test "a refused quote is known by its values, whatever its id, and until a restart" {
+  with_server(() => {
+    made = Clock.now() + 5s
+    refused = quote_datagram(mistaken_rate, made)
+    expect ask(refused) == "ERR q dated_in_future\n"
+    wait(4s)
+    expect ask(signed("QUOTE other EUR USD 10.80 109e-1 00 0 0 0{made.ms()} {(made + 30s).ms()}"))
+      == "ERR other dated_in_future\n"
+
+    kill()
+    start([])
+    expect ask(refused).starts_with("OK q ")
+  })
+}
+
 test "a malformed acceptance is refused with the first reason that applies" {
   with_server(() => {
     for (arguments, reason) in [

@@ -29,6 +29,7 @@ pub fn Service.new(
   claim result.book.max_age == max_age
     and result.book.started == started
     and result.book.legs.is_empty()
+    and result.book.refused.list().is_empty()
     and result.holds.max_holds == max_holds
 
   Service { currencies, feed_key, book: Book(max_age, started), holds: Holds(max_holds) }
@@ -83,6 +84,11 @@ pub fn Service.respond(
   claim every leg: Leg {
     is_covered = signed_quote is some(quote) and (old @book).withdraws(leg, quote, now)
     @book.has_withdrawn(leg) == ((old @book).has_withdrawn(leg) or is_covered)
+  }
+
+  // While a quote that got `dated_in_future` is remembered, no copy changes a price or a hold.
+  claim if signed_quote is some(quote) and (old @book).refused.list().has(quote) {
+    identical(self, old self)
   }
 
   // A private sender's well-formed `HOLD` or `ACCEPT` is given to the holds, and gets their answer.
