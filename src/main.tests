@@ -578,6 +578,44 @@ test "a refused quote is known by its values, whatever its id, and until a resta
   })
 }
 
+test "a withdrawal from the future counts once, and shuts out the feed for two seconds" {
+  with_server(() => {
+    wait(3s)
+    began = Clock.now()
+    _ = publish(mistaken_rate, lifetime: 60s)
+    expect gives(hold_euros("h1"), 108_000)
+    withdrawal = quote_datagram(mistaken_rate, Clock.now() + each(3s, 1h), 0s)
+    expect ask(withdrawal) == "ERR q dated_in_future\n"
+    expect ask("SEND a 10000 EUR USD") == "ERR a no_chain\n"
+    expect ask("ACCEPT a h1 10000 108000") == "ERR a withdrawn\n"
+
+    wait(began + 1s - Clock.now())
+    expect ask(quote_datagram(right_rate, Clock.now(), 60s)) == "ERR q superseded\n"
+    wait(began + 3s - Clock.now())
+    _ = publish(right_rate, lifetime: 60s)
+    expect gives(hold_euros("h2"), 10_800)
+    expect ask(withdrawal) == "ERR q dated_in_future\n"
+    expect gives(ask("SEND a 10000 EUR USD"), 10_800)
+    expect ask("ACCEPT c h2 10000 10800") == euro_receipt
+  })
+}
+
+test "a forged, malformed or ancient withdrawal changes nothing, and nor does a future quote" {
+  with_server(() => {
+    wait(3s)
+    _ = publish(right_rate, lifetime: 60s)
+    expect gives(hold_euros("h1"), 10_800)
+    ahead = Clock.now() + 1h
+    message = "QUOTE q {right_rate} {ahead.ms()} {ahead.ms()}"
+    expect ask(signed(message, key: "a stranger's guess at the key")) == "ERR q bad_signature\n"
+    expect ask(quote_datagram("EUR USD 1.09 1.08 0 0 0", ahead, 0s)) == "ERR q bad_rate\n"
+    expect ask(quote_datagram(right_rate, Clock.now() - 1h, 0s)) == "ERR q before_start\n"
+    expect ask(quote_datagram(mistaken_rate, ahead, 60s)) == "ERR q dated_in_future\n"
+    expect gives(ask("SEND a 10000 EUR USD"), 10_800)
+    expect ask("ACCEPT c h1 10000 10800") == euro_receipt
+  })
+}
+
 test "a malformed acceptance is refused with the first reason that applies" {
   with_server(() => {
     for (arguments, reason) in [
