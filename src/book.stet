@@ -93,8 +93,7 @@ pub fn Book.fresh_leg(self, from: Code, to: Code, now: Now, min_left: Duration =
 // A quote that has already expired still replaces an older one, which is how a feed withdraws a
 // pair. Sending the current quote again changes nothing, so the feed can retry.
 pub fn Book.publish(edit self, quote: Quote, now: Now) -> Moment fails Rejection {
-  // A refusal changes no price, and only a withdrawal's may end holds.
-  claim if fails { identical(@legs, old @legs) }
+  // A refusal changes no price and ends no hold, unless it's of a withdrawal that counts.
   claim if fails and (old self).withdrawal_date(quote, now) is none {
     identical(self, Book { ..old self, refused: @refused })
   }
@@ -162,10 +161,15 @@ pub fn Book.publish(edit self, quote: Quote, now: Now) -> Moment fails Rejection
     if previous is some(later) and later.quoted_at > date {
       fails and identical(@legs, old @legs)
     } else {
-      succeeds
+      not fails :superseded
         and @legs.get((quote.base.code, quote.counter.code)) is some(current)
         and (current.quoted_at, current.lifetime) == (date, 0s)
     }
+  }
+
+  // Nothing shuts out a feed that has the right time for more than two seconds.
+  claim every key, leg in @legs {
+    (old @legs).get(key) == leg or leg.quoted_at <= now.wall + 2s
   }
 
   // Other pairs are left alone.
@@ -262,7 +266,7 @@ spec fn Book.predates_start(self, quote: Quote, now: Now) -> Bool {
 spec fn Book.withdrawal_date(self, quote: Quote, now: Now) -> Moment? {
   if quote.expires_at != quote.quoted_at { return none }
   if @predates_start(quote, now) or @refused.list().has(quote) { return none }
-  if quote.quoted_at > now.wall + 2s { none } else { quote.quoted_at }
+  if quote.quoted_at > now.wall + 2s { (now.wall + 2s).round_down(1ms) } else { quote.quoted_at }
 }
 
 // Whether this quote, arriving now, is a withdrawal that covers the leg.

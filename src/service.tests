@@ -156,6 +156,10 @@ fn Model.publish(edit self, quote: Published) -> Text {
   if @from_the_future.any(refused => quote.is_copy_of(refused)) { return "ERR q dated_in_future\n" }
   if quote.quoted_ms <= @wall_ms + 2_000 { return @take_quote(quote) }
   @from_the_future.push(quote)
+  if quote.terms.lifetime_ms == 0 {
+    _ = @take_quote(Published { ..quote, quoted_ms: @wall_ms + 2_000 })
+  }
+
   "ERR q dated_in_future\n"
 }
 
