@@ -16,7 +16,8 @@ None.
    rounded down to the step. For a hold, that's when it was made, and among the quotes that had as
    long left as I asked for.
 6. Only the feed can set a rate. While the server runs, a late or repeated datagram never brings an
-   older rate back. Which of two quotes is older goes by their dates.
+   older rate back. Which of two quotes is older goes by their dates. Here and below, a withdrawal that
+   got `dated_in_future` has the date that it counted as.
 7. A quote is never used for longer than it was meant to last, so a withdrawal never gives a price.
 8. A quote dated before the server started is never accepted.
 9. When I accept a hold, I get exactly the amounts that it showed, whatever has been quoted since.
@@ -68,7 +69,6 @@ None.
 - If the wall clock jumps ahead and then comes back, a quote is used again for whatever is left of
   its time.
 - A 6to4 or NAT64 sender counts as private if the IPv4 address inside its address is.
-- A withdrawal that gets any refusal but `superseded` changes nothing, for quotes or for holds.
 - Only a quote whose two times are equal is a withdrawal. One that has merely expired by the time it
   arrives ends no holds.
 - A hold's terms are compared by value, so `0100` and `100` are the same amount. Two amounts to

@@ -74,6 +74,12 @@ every quote for that pair that's dated no later than it, whichever arrives first
 the pair's current quote, even one with the same date. But if that quote is dated later, the reply is
 `superseded`, and that quote and its holds stand.
 
+A withdrawal that's dated over two seconds ahead gets `dated_in_future`, so that the feed learns of its
+clock. But when it first arrives, it counts as one that's dated exactly two seconds ahead of the
+server's clock, rounded down to a millisecond. So it shuts out a feed with the right time for two
+seconds at most, and doesn't cover a quote that's dated later than that. A withdrawal that's badly
+signed or malformed, or gets `before_start`, doesn't count, and changes nothing.
+
 **Dates in the future.** A quote or a withdrawal that's dated over two seconds ahead of the server's
 clock gets `dated_in_future`. So does any later one with the same currencies, rates, fees and times,
 even once its date has come, and that copy changes nothing. This has three limits:
@@ -216,8 +222,9 @@ the server runs that code for every datagram, even a repeat, and sends its reply
   had left when it arrived. Neither sending it again nor setting the wall clock back adds to that.
 - However any clock is set, a quote is never used for longer than `--max-age`, or than the time from
   its `QUOTED_AT` to its `EXPIRES_AT`. So a withdrawal's rates are never used.
-- A withdrawal that counts takes the place of its pair's quote, unless that's dated later. Then it
-  changes no price.
+- A well-formed, signed withdrawal counts unless it's dated before the start, or is a copy of one that's
+  remembered. If it's over two seconds ahead, its date is taken to be two seconds ahead. It takes the
+  place of its pair's quote, unless that's dated later, and then it changes no price.
 
 **Proved about holds,** from start-up until the server stops:
 - A new hold gets the best price, as above, among the quotes with at least `MIN_MS` left on both

@@ -167,7 +167,7 @@ pub fn Book.publish(edit self, quote: Quote, now: Now) -> Moment fails Rejection
     }
   }
 
-  // Nothing shuts out a feed that has the right time for more than two seconds.
+  // No datagram shuts out a feed that has the right time for more than two seconds.
   claim every key, leg in @legs {
     (old @legs).get(key) == leg or leg.quoted_at <= now.wall + 2s
   }
@@ -183,9 +183,21 @@ pub fn Book.publish(edit self, quote: Quote, now: Now) -> Moment fails Rejection
   if @refused.has(quote) { fail :dated_in_future }
   if quote.quoted_at > now.wall + max_clock_skew {
     @refused.add(quote)
+
+    // A feed whose clock is wrong still has to be able to stop a rate.
+    if quote.is_withdrawal() {
+      date = (now.wall + max_clock_skew).round_down(1ms)
+      _ = @apply(Quote { ..quote, quoted_at: date, expires_at: date }, now) catch :superseded {}
+    }
+
     fail :dated_in_future
   }
 
+  @apply(quote, now)
+}
+
+// Publishes a quote whose date can be believed. It only fails if the quote is superseded.
+fn Book.apply(edit self, quote: Quote, now: Now) -> Moment fails Rejection {
   base = quote.base.code
   counter = quote.counter.code
   quoted_at = quote.quoted_at

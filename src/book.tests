@@ -123,10 +123,30 @@ test "an earlier withdrawal, another pair's, and a quote that arrives expired wi
   var book = book_with(first)
   leg = book.legs[(eur.code, usd.code)]
   expect book.publish(withdrawal_of(first, noon - 1ms), after(5s)) fails :superseded
-  expect book.publish(withdrawal_of(first, noon + 1h), after(5s)) fails :dated_in_future
   _ = book.publish(withdrawal_of(plain_quote(eur, gbp, 1, 1), noon + 1s), after(5s))
   _ = book.publish(Quote { ..second, expires_at: second.quoted_at + 1ms }, after(5s))
   expect not book.has_withdrawn(leg)
+}
+
+test "a withdrawal from the future counts as dated two seconds ahead, in whole milliseconds" {
+  var book = book_with(first)
+  now = after(5s + each(0s, 999us))
+  expect book.publish(withdrawal_of(first, noon + each(7001ms, 1h)), now) fails :dated_in_future
+  expect book.publish(Quote { ..first, quoted_at: noon + 7s }, after(6s)) fails :superseded
+  _ = book.publish(Quote { ..first, quoted_at: noon + 7001ms }, after(6s))
+  expect book.euro_price(after(6s)) == 10_800
+}
+
+test "after the clock is set back, such a withdrawal leaves a quote that's later than it counts as" {
+  var book = book_with(first)
+  replaced = book.legs[(eur.code, usd.code)]
+  _ = book.publish(Quote { ..second, quoted_at: noon + 3s }, after(1s))
+  expect book.publish(
+    withdrawal_of(first, noon + 1h),
+    set_back(after(1s), 1s),
+  ) fails :dated_in_future
+  expect book.has_withdrawn(replaced) and not book.has_withdrawn(book.legs[(eur.code, usd.code)])
+  expect book.euro_price(after(1s)) == 10_900
 }
 
 test "a quote may be dated in the millisecond of the start, and no earlier, however the clock is set" {
