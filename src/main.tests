@@ -762,7 +762,8 @@ test "a datagram that isn't a request gets no reply" {
 // Like `ask`, but from this address, and outside a scene.
 fn ask_from(address: Str, datagram: Str) -> Text {
   fake_net.at(address)
-  :ok(socket) = Udp.connect("127.0.0.1", 8090) else panic("there's no socket")
+  host: net.Host = if address.contains(":") { "::1" } else { "127.0.0.1" }
+  :ok(socket) = Udp.connect(host, 8090) else panic("there's no socket")
   expect Udp.write(socket, datagram) is :sent
   var reply = List<u8>()
   _ = tasks.limit_waits(100ms, () => Udp.receive(socket, edit reply, 1200))
@@ -771,11 +772,11 @@ fn ask_from(address: Str, datagram: Str) -> Text {
 
 // Runs `serve` without a scene, whose clients are all on the loopback address and whose sockets
 // never fail.
-fn while_serving(clients: fn()) {
+fn while_serving(host: net.Host = "127.0.0.1", clients: fn()) {
   currencies = Currencies(Map.of_pairs([("EUR", 2), ("USD", 2)]))
   key = FeedKey.of(feed_key) else panic("it's long enough")
   service = Service(currencies, key, 60s, started: Clock.monotonic(), max_holds: 10)
-  socket = net.listen_udp("127.0.0.1", 8090)
+  socket = net.listen_udp(host, 8090)
   tasks.cancel_when(clients, () => { expect serve(socket, service) })
 }
 
@@ -810,6 +811,23 @@ test "a public sender can neither make a hold nor accept one" {
     expect ask_from("10.1.2.3", hold).starts_with("OK a ")
     expect ask_from("8.8.8.8", accept) == "ERR a not_private\n"
     expect ask_from("10.1.2.3", hold).starts_with("OK a ")
+  })
+}
+
+test "a 6to4 or NAT64 sender is public, whatever address is inside" {
+  while_serving(host: "::", () => {
+    expect ask_from("8.8.4.4", quote_datagram(right_rate, Clock.now(), 60s)).starts_with("OK q ")
+    hold = "HOLD a h1 SEND 10000 EUR USD 0"
+    for address in ["2002:a00:1::1", "2002:7f00:1::1", "64:ff9b::a00:1", "64:ff9b:1::a00:1"] {
+      expect ask_from(address, hold) == "ERR a not_private\n"
+      expect ask_from(address, "ACCEPT a h1 10000 10800") == "ERR a not_private\n"
+      expect ask_from(address, "SEND a 10000 EUR USD") == "ERR a unpadded\n"
+      expect gives(ask_from(address, "SEND a 10000 EUR USD".pad_end(200)), 10_800)
+    }
+
+    for address in ["::ffff:10.0.0.1", "fd00::1", "::1"] {
+      expect gives(ask_from(address, hold), 10_800)
+    }
   })
 }
 
