@@ -59,9 +59,20 @@ claim before serve(_, _) { not serve called }
 // Nothing else is sent, so the claims on `serve` cover all that leaves.
 claim never uses network except [net.listen_udp, serve]
 
+// The ranges are written out, so that this doesn't depend on how a library classes an address.
 spec fn is_on_private_network(peer: net.Peer) -> Bool {
-  peer.endpoint() is some(endpoint)
-    and endpoint.address.scope() is :loopback | :private | :link_local
+  endpoint = peer.endpoint() else return false
+  match endpoint.address.unmapped() {
+    :v4(0x7f00_0000..=0x7fff_ffff) => true                         // 127.0.0.0/8
+    :v4(0x0a00_0000..=0x0aff_ffff) => true                         // 10.0.0.0/8
+    :v4(0xac10_0000..=0xac1f_ffff) => true                         // 172.16.0.0/12
+    :v4(0xc0a8_0000..=0xc0a8_ffff) => true                         // 192.168.0.0/16
+    :v4(0xa9fe_0000..=0xa9fe_ffff) => true                         // 169.254.0.0/16
+    :v6(0, 1) => true                                              // ::1
+    :v6(0xfc00_0000_0000_0000..=0xfdff_ffff_ffff_ffff, _) => true  // fc00::/7
+    :v6(0xfe80_0000_0000_0000..=0xfebf_ffff_ffff_ffff, _) => true  // fe80::/10
+    else => false
+  }
 }
 
 // Returns true if it was canceled, and false if the socket failed.
