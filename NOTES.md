@@ -68,7 +68,6 @@ None.
   the clock back doesn't keep it alive.
 - If the wall clock jumps ahead and then comes back, a quote is used again for whatever is left of
   its time.
-- A 6to4 or NAT64 sender counts as private if the IPv4 address inside its address is.
 - Only a quote whose two times are equal is a withdrawal. One that has merely expired by the time it
   arrives ends no holds.
 - A hold's terms are compared by value, so `0100` and `100` are the same amount. Two amounts to

@@ -170,6 +170,10 @@ the limit of 10^18 applies before it.
 | `accepted`, `expired`, `withdrawn` | The hold has ended that way |
 | `unpadded` | The reply would be longer than the request, and the sender isn't on a private network. Pad the request to 200 bytes with spaces |
 
+A sender is *private* if its address is in 127.0.0.0/8, 10.0.0.0/8, 172.16.0.0/12, 192.168.0.0/16 or
+169.254.0.0/16, even in IPv4-mapped form, or is ::1, or is in fc00::/7 or fe80::/10. Every other sender
+is public, including a 6to4 or NAT64 one, whatever address is inside.
+
 A datagram that's too long, or doesn't begin with a verb and an id, gets no reply. Nor does one from
 a public address that's shorter than even `unpadded` would be. Anyone who can reach the port can ask
 for prices, any private sender can accept any hold, and replies aren't signed, so run it on a network
@@ -253,8 +257,7 @@ the server runs that code for every datagram, even a repeat, and sends its reply
 
 **Where the proofs stop.** They trust the system's clocks, including that the steady one never goes
 back, and what the socket says of a datagram's size and sender. They know a quote's age only by its
-date. A sender is *private* if its address is loopback, private or link-local, or is a 6to4 or NAT64
-address with one of those inside it. A forged address counts too.
+date. A sender that forges a private address counts as private.
 
 These are only tested:
 - reading requests, the list of currencies and the settings, and writing replies

@@ -170,8 +170,13 @@ pub fn receipt_fields(receipt: Receipt) -> Text {
   "chain={chain} amounts={amounts} fees={fees}"
 }
 
+// `scope` judges a 6to4 or NAT64 address by the IPv4 address inside it, but a sender with one is
+// outside our network. `destination` unwraps those and IPv4-mapped addresses, and `unmapped` only
+// the last, so the two differ for just those senders.
 pub fn is_private(sender: addr.Addr?) -> Bool {
-  sender?.scope() is some(:loopback | :private | :link_local)
+  address = sender else return false
+  address.destination() == address.unmapped()
+    and address.scope() is :loopback | :private | :link_local
 }
 
 // A sender's address can be forged, so replies that are longer than their requests could be used to
