@@ -978,6 +978,24 @@ test "a bad list of steps stops the server from starting, with a message that na
   })
 }
 
+test "a setting that's given twice stops the server from starting, with a message that names it" {
+  (setting, flags) = each(
+    ("--payout-steps", "--payout-steps 'CHF=5' --payout-steps 'JPY=10'"),
+    ("--payout-steps", "--payout-steps 'CHF=5' --payout-steps 'CHF=5'"),
+    ("--max-age", "--max-age 30s --max-age 60s"),
+    ("--max-holds", "--max-holds=1 --max-age 30s --max-holds 2"),
+    ("--listen", "--listen 127.0.0.1:8090"),
+    ("--currencies", "--currencies currencies.json"),
+  )
+
+  // The port is taken, so a server that gets as far as listening exits with 1.
+  with_server(flags: ["--payout-steps=CHF=5,JPY=10"], () => {
+    refused = run_command("--listen 127.0.0.1:8090 --currencies currencies.json {flags}")
+    expect refused.exit_code == 2 and refused.stderr.contains("{setting} was given twice")
+    expect ask("CURRENCY a CHF") == "OK a places=2 step=5\n"
+  })
+}
+
 test "the server stops cleanly when it's told to" {
   with_server(() => {
     since = checkpoint()
