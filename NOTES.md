@@ -79,6 +79,5 @@ None.
   `unknown_currency`, `same_currency`, `bad_amount` and `bad_time`, before its name is looked up.
 - A `HOLD` or `ACCEPT` from a public address that's shorter than `not_private` would be gets
   `unpadded`, or no reply if that's too long as well.
-- `--payout-steps` takes no spaces. If it's given twice, only the last list is used, as with any other
-  setting.
+- `--payout-steps` takes no spaces.
 - The exit code is 0 after SIGTERM or SIGINT, 2 for a bad setting, and 1 for any other failure.

@@ -22,6 +22,8 @@ also hold a price until the customer accepts it.
   names a currency twice or one that isn't in `--currencies`.
 - `FEED_KEY` is the key that the feed signs its quotes with, of at least 16 bytes.
 
+If a setting is given twice on the command line, the server names it and exits with code 2.
+
 Once it says that it's listening, publish two quotes and ask for a price, in the same bash shell:
 
     ask() { (exec 3<> /dev/udp/127.0.0.1/9000; printf %s "$*" >&3; timeout 1 head -n 1 <&3); }

@@ -133,7 +133,7 @@ fn serve(socket: net.Socket, take service: Service) -> Bool {
 
 // The exit code is 2 for a bad setting, and 1 for any other failure.
 fn main() -> u8 {
-  options = cli.read<Options>("quotes") catch e { return cli.report(e) }
+  options = cli.read<Options>("quotes", reject_repeats: true) catch e { return cli.report(e) }
   var currencies = Currencies(settings.json_file<Map<Text, Places>>(options.currencies.path()))
   if options.payout_steps is some(list) { currencies.set_payout_steps(list) }
   feed_key = FeedKey.from_env()
