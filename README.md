@@ -277,4 +277,4 @@ Tests also compare the replies to `QUOTE`, `SEND` and `DELIVER` with a slow, sim
 whole range of rates, fees, amounts and payout steps, with repeated quotes, and with the wall clock set
 back and ahead. They do the same for `HOLD` and `ACCEPT`, mostly at ordinary rates. The built server is
 run with a quote for every pair of 180 currencies and the largest step, and then restarted and given
-100,000 holds.
+100,000 holds and over 100,000 quotes from the future.

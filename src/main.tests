@@ -538,6 +538,34 @@ test "a withdrawal takes the place of a quote with its own date, and of no later
   })
 }
 
+test "when a withdrawal, the right rate and a client race, only the mistaken rate's holds end" {
+  with_server(() => {
+    _ = publish(mistaken_rate)
+    expect gives(hold_euros("h1"), 108_000)
+    now = Clock.now()
+    datagrams = [
+      quote_datagram(mistaken_rate, now, 0s),
+      quote_datagram(right_rate, now + 1ms),
+      "HOLD a h2 SEND 10000 EUR USD 0",
+    ]
+
+    order = each([0, 1, 2], [0, 2, 1], [1, 0, 2], [1, 2, 0], [2, 0, 1], [2, 1, 0])
+    replies = simulate(only: [], () => tasks.map(order[..], i => {
+      ask(datagrams[i], client: "client-{i}")
+    }))
+
+    expect ask("ACCEPT c h1 10000 108000") == "ERR c withdrawn\n"
+    expect gives(ask("SEND a 10000 EUR USD"), 10_800)
+    if replies.any(reply => gives(reply, 108_000)) {
+      expect ask("ACCEPT c h2 10000 108000") == "ERR c withdrawn\n"
+    } else {
+      expect replies.any(reply => gives(reply, 10_800) or reply == "ERR a no_chain\n")
+      expect gives(hold_euros("h2"), 10_800)
+      expect ask("ACCEPT c h2 10000 10800") == euro_receipt
+    }
+  })
+}
+
 fn with_capital_signature(datagram: Str) -> Text {
   (message, some(signature)) = datagram.cut_last(' ') else panic("it's signed")
   "{message} {signature.upper_ascii()}"

@@ -1,6 +1,6 @@
 // Tries the built server on real sockets, with about as many currencies as the world has and a
-// quote for every pair of them, and then restarts it and makes as many holds as it allows. The
-// runner gives the program's path in PROGRAM and a free port in PORT.
+// quote for every pair of them, and then restarts it and gives it as many holds and refused quotes
+// as it remembers. The runner gives the program's path in PROGRAM and a free port in PORT.
 import codec
 import exec
 import io
@@ -12,6 +12,7 @@ import unix
 
 const currency_count = 180
 const max_holds = 100_000
+const max_refused = 100_000
 const max_step = 1_000_000_000
 const feed_key = "a key for this script only"
 
@@ -84,6 +85,37 @@ fn fill_with_holds(port: net.Port, quoted_at: Moment) {
   check(feed, quote_datagram("AAB AAC 1 1", now, lifetime: 0s), "OK q expires={now.ms()}\n")
   check(feed, "ACCEPT a {hold_name(0)} 100 100", receipt)
   check(feed, "ACCEPT a {hold_name(max_holds - 1)} 100 100", "ERR a withdrawn\n")
+}
+
+// A withdrawal from the future stays harmless until as many others have been refused as are
+// remembered. Then a copy is taken for a new one.
+fn fill_with_refusals(port: net.Port) {
+  feed = connect(port)
+  ahead = Clock.now() + 1h
+  refusal = "ERR q dated_in_future\n"
+  withdrawal = quote_datagram("AAA AAB 1 1", ahead, lifetime: 0s)
+  check(feed, withdrawal, refusal)
+  check(feed, "SEND a 100 AAA AAB", "ERR a no_chain\n")
+  _ = tasks.sleep(2100ms)
+
+  began = Clock.monotonic()
+  _ = tasks.map_index(8, client => {
+    socket = connect(port)
+    for index in client + 1..max_refused by 8 {
+      check(socket, quote_datagram("AAA AAB 2 2", ahead + index * 1ms).pad_end(1200), refusal)
+    }
+  })
+
+  Console.print("{max_refused} refusals took {Clock.monotonic() - began}")
+  now = Clock.now()
+  expires = (now + 1h).ms()
+  check(feed, quote_datagram("AAA AAB 1 1", now), "OK q expires={expires}\n")
+  check(feed, withdrawal, refusal)
+  check(feed, "SEND a 100 AAA AAB", "OK a send=100 receive=100 chain=AAA,AAB expires={expires}\n")
+
+  check(feed, quote_datagram("AAA AAB 2 2", ahead), refusal)
+  check(feed, withdrawal, refusal)
+  check(feed, "SEND a 100 AAA AAB", "ERR a no_chain\n")
 }
 
 // Every currency is named. The last has the largest step, and the rest have 1.
@@ -197,5 +229,6 @@ fn main() {
   check(feed, accept, "ERR a unknown_hold\n")
 
   fill_with_holds(port, now)
+  fill_with_refusals(port)
   _ = exec.stop(restarted, :term, 10s)
 }
