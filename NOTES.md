@@ -50,10 +50,10 @@ None.
   up, so it gets `unconvertible_amount` if that's over 10^18.
 - A quote for EUR/USD and one for USD/EUR are for the same pair.
 - A quote that's made at the same time as the pair's current one gets `OK` if it has the same rates,
-  fees and lifetime (up to the maximum age), and otherwise `superseded`, unless it's a withdrawal.
-  Neither changes anything. Turned the other way round, it only counts as the same if both quotes'
-  rates are 10^(counter's places − base's places), such as 1 for EUR/USD.
-- A withdrawal also takes the place of a different withdrawal with the same date.
+  fees and lifetime (up to the maximum age), and changes nothing. Turned the other way round, it only
+  counts as the same if both quotes' rates are 10^(counter's places − base's places), such as 1 for
+  EUR/USD.
+- A withdrawal takes the place of a different withdrawal with the same date, as it would of any quote.
 - `before_start` comes after the refusals for a bad signature or a malformed quote, and before
   `dated_in_future` and `superseded`. Setting the clock ahead moves the start too, so even a repeat of
   the pair's current quote can get it.

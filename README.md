@@ -245,8 +245,8 @@ the server runs that code for every datagram, even a repeat, and sends its reply
   repeat gets the same receipt.
 - A hold never becomes accepted while one of its quotes is expired. Nor does it once a withdrawal has
   counted that's for the pair of one of its quotes, and is dated no earlier than that quote, in
-  whatever order they arrived. Nothing else withdraws a hold, so it stays open if the withdrawal is
-  lost, or is dated before its quote. Nothing undoes a withdrawal.
+  whatever order they arrived. Nothing else withdraws a hold, so a withdrawal that's lost, or that
+  counts as dated before the quote, doesn't end it. Nothing undoes a withdrawal.
 - While a hold is remembered, every reply that tells its ending tells the same one.
 - Only a private sender's `HOLD` or `ACCEPT` makes or accepts a hold, and neither changes a quote.
 
@@ -263,7 +263,7 @@ date. A sender that forges a private address counts as private.
 
 These are only tested:
 - reading requests, the list of currencies and the settings, and writing replies
-- that each currency has the step that `--payout-steps` gave it
+- that each currency has the step that `--payout-steps` gave it, and that no setting may be given twice
 - the signature check itself, that it uses `FEED_KEY`, and that the key isn't printed or logged
 - the replies to `QUOTE`, to `CURRENCY` and to malformed requests, and which reason a refused `HOLD` or
   `ACCEPT` gives
