@@ -5,7 +5,8 @@ import sha256
 import system
 import tasks
 import server/scenarios {
-  checkpoint, kill, move_clock, run_command, send_sigterm, start, udp_connect_to, wait, write_bytes,
+  checkpoint, kill, move_clock, run_command, send_sigterm, start, start_command, udp_connect_to,
+  wait, write_bytes,
 }
 
 with scenarios
@@ -175,6 +176,19 @@ test "small steps back add up, and sending the quote again doesn't undo them" {
     expect ask("SEND a 10000 EUR USD") == "ERR a no_chain\n"
     expect ask(quote) == "OK q expires={expires}\n"
     expect ask("SEND a 10000 EUR USD") == "ERR a no_chain\n"
+  })
+}
+
+test "of two chains that cost the same, the one that delivers more wins" {
+  with_server(() => {
+    now = Clock.now()
+    expires = (now + 60s).ms()
+    for rates in ["GBP JPY 300 300", "GBP USD 1 1", "USD JPY 400 400"] {
+      expect ask(quote_datagram("{rates} 0 0 0", now, 60s)) == "OK q expires={expires}\n"
+    }
+
+    expect ask("DELIVER a 3 GBP JPY")
+      == "OK a send=1 receive=4 chain=GBP,USD,JPY expires={expires}\n"
   })
 }
 
@@ -538,6 +552,33 @@ test "a withdrawal takes the place of a quote with its own date, and of no later
   })
 }
 
+test "a pair can be withdrawn before it's quoted, and again with the same date" {
+  with_server(() => {
+    wait(3s)
+    now = Clock.now()
+    for rates in ["1 1", "2 2"] {
+      expect ask(quote_datagram("EUR USD {rates} 0 0 0", now - 10ms, 0s))
+        == "OK q expires={(now - 10ms).ms()}\n"
+    }
+
+    expect ask(quote_datagram(right_rate, now - 20ms, 60s)) == "ERR q superseded\n"
+    expect ask("SEND a 10000 EUR USD") == "ERR a no_chain\n"
+  })
+}
+
+test "a quote that arrives expired takes away the price, but isn't a withdrawal" {
+  with_server(() => {
+    wait(3s)
+    now = Clock.now()
+    expect ask(quote_datagram(right_rate, now - 30ms, 60s)).starts_with("OK q ")
+    expect gives(hold_euros("h1"), 10_800)
+    expect ask(quote_datagram("EUR USD 1.07 1.08 0 0 0", now - 20ms, 1ms))
+      == "OK q expires={(now - 19ms).ms()}\n"
+    expect ask("SEND a 10000 EUR USD") == "ERR a no_chain\n"
+    expect ask("ACCEPT a h1 10000 10800") == "OK a chain=EUR,USD amounts=10000,10800 fees=0\n"
+  })
+}
+
 test "when a withdrawal, the right rate and a client race, only the mistaken rate's holds end" {
   with_server(() => {
     _ = publish(mistaken_rate)
@@ -588,6 +629,20 @@ test "a quote that was dated in the future is refused again once its time has co
 
     expect ask(quote_datagram("EUR USD 1.07 1.08 0 0 0", began + 5s, 60s)).starts_with("OK q ")
     expect gives(ask("SEND a 10000 EUR USD"), 10_700)
+  })
+}
+
+test "a repeat that's refused while the clock is set back stays refused, though its quote is used" {
+  with_server(() => {
+    quote = quote_datagram(right_rate, Clock.now(), 60s)
+    expect ask(quote).starts_with("OK q ")
+    move_clock(-1h)
+    expect ask(quote) == "ERR q dated_in_future\n"
+    expect ask("SEND a 10000 EUR USD") == "ERR a no_chain\n"
+
+    move_clock(1h)
+    expect ask(quote) == "ERR q dated_in_future\n"
+    expect gives(ask("SEND a 10000 EUR USD"), 10_800)
   })
 }
 
@@ -787,21 +842,39 @@ test "a datagram that isn't a request gets no reply" {
   })
 }
 
+test "each request gets one reply, even after a datagram that got none" {
+  while_serving(() => {
+    :ok(socket) = Udp.connect("127.0.0.1", 8090) else panic("there's no socket")
+    for datagram in ["CURRENCY", "CURRENCY a USD", "CURRENCY b JPY"] {
+      expect Udp.write(socket, datagram) is :sent
+    }
+
+    expect next_reply(socket) == "OK a places=2\n"
+    expect next_reply(socket) == "OK b places=0\n"
+    expect next_reply(socket) is none
+  })
+}
+
+// Returns none if nothing arrives.
+fn next_reply(socket: net.Socket) -> Text? {
+  var reply = List<u8>()
+  :ok(_, _) = tasks.limit_waits(100ms, () => Udp.receive(socket, edit reply, 1200)) else return none
+  reply.utf8_lossy()
+}
+
 // Like `ask`, but from this address, and outside a scene.
 fn ask_from(address: Str, datagram: Str) -> Text {
   fake_net.at(address)
   host: net.Host = if address.contains(":") { "::1" } else { "127.0.0.1" }
   :ok(socket) = Udp.connect(host, 8090) else panic("there's no socket")
   expect Udp.write(socket, datagram) is :sent
-  var reply = List<u8>()
-  _ = tasks.limit_waits(100ms, () => Udp.receive(socket, edit reply, 1200))
-  reply.utf8_lossy()
+  next_reply(socket) else ""
 }
 
 // Runs `serve` without a scene, whose clients are all on the loopback address and whose sockets
 // never fail.
 fn while_serving(host: net.Host = "127.0.0.1", clients: fn()) {
-  currencies = Currencies(Map.of_pairs([("EUR", 2), ("USD", 2)]))
+  currencies = Currencies(Map.of_pairs([("EUR", 2), ("USD", 2), ("JPY", 0)]))
   key = FeedKey.of(feed_key) else panic("it's long enough")
   service = Service(currencies, key, 60s, started: Clock.monotonic(), max_holds: 10)
   socket = net.listen_udp(host, 8090)
@@ -879,6 +952,17 @@ test "the feed is told when its quote expires, or why it wasn't taken" {
     expect ask(quote_datagram(terms, now - 1ms)) == "ERR q superseded\n"
     expect ask(quote_datagram(terms, now + 1h)) == "ERR q dated_in_future\n"
     _ = publish(terms)
+  })
+}
+
+test "a quote that's turned round is only a repeat if it's one smallest unit for another" {
+  with_server(() => {
+    now = Clock.now()
+    for rates in ["EUR USD 1 1", "USD EUR 1 1", "GBP USD 2 2"] {
+      expect ask(quote_datagram("{rates} 0 0 0", now, 60s)) == "OK q expires={(now + 60s).ms()}\n"
+    }
+
+    expect ask(quote_datagram("USD GBP 0.5 0.5 0 0 0", now, 60s)) == "ERR q superseded\n"
   })
 }
 
@@ -1029,6 +1113,17 @@ test "the server stops cleanly when it's told to" {
     since = checkpoint()
     send_sigterm()
     expect since.exit_codes() == [0] and checkpoint().at - since.at < 1000
+  })
+}
+
+test "the exit code is 0 after SIGINT" {
+  with_server(() => {
+    send_sigterm()  // This frees the port for a server that the test can signal.
+    server = start_command("--listen 127.0.0.1:8090 --currencies currencies.json")
+    wait(3s)
+    expect ask("CURRENCY a USD") == "OK a places=2\n"
+    server.signal(:int)
+    expect server.wait_for_exit(1s) == 0
   })
 }
 
