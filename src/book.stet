@@ -90,8 +90,10 @@ pub fn Book.fresh_leg(self, from: Code, to: Code, now: Now, min_left: Duration =
 }
 
 // Makes this the pair's quote, whichever way round the last one was, and returns when it expires.
-// A quote that has already expired still replaces an older one, which is how a feed withdraws a
-// pair. Sending the current quote again changes nothing, so the feed can retry.
+// Sending the current quote again changes nothing, so the feed can retry.
+//
+// Only a quote whose two times are equal is a withdrawal. One that has merely expired by the time
+// it arrives still replaces an older one, but it withdraws nothing, so it ends no holds.
 pub fn Book.publish(edit self, quote: Quote, now: Now) -> Moment fails Rejection {
   // A refusal changes no price and ends no hold, unless it's of a withdrawal that counts.
   claim if fails and (old self).withdrawal_date(quote, now) is none {
@@ -187,66 +189,71 @@ pub fn Book.publish(edit self, quote: Quote, now: Now) -> Moment fails Rejection
     // A feed whose clock is wrong still has to be able to stop a rate.
     if quote.is_withdrawal() {
       date = (now.wall + max_clock_skew).round_down(1ms)
-      _ = @apply(Quote { ..quote, quoted_at: date, expires_at: date }, now) catch :superseded {}
+      @apply(Quote { ..quote, quoted_at: date, expires_at: date }, now)
     }
 
     fail :dated_in_future
   }
 
   @apply(quote, now)
+  @expiry_if_current(quote) else fail :superseded
 }
 
-// Publishes a quote whose date can be believed. It only fails if the quote is superseded.
-fn Book.apply(edit self, quote: Quote, now: Now) -> Moment fails Rejection {
-  base = quote.base.code
-  counter = quote.counter.code
-  quoted_at = quote.quoted_at
-  lifetime = min(quote.expires_at - quoted_at, @max_age)
-  if @holds(quote, lifetime) { return @legs[(base, counter)].expiry.at }
+// Takes in a quote whose date can be believed.
+fn Book.apply(edit self, quote: Quote, now: Now) {
+  (base, counter) = (quote.base.code, quote.counter.code)
+  if @gives_way_to(quote) {
+    // A quote that has arrived has been made, even if the feed's clock says that's still to come.
+    made_at = min(quote.quoted_at, now.wall)
+    lifetime = @lifetime_of(quote)
+    selling = Leg {
+      from: base,
+      to: counter,
+      exchange: quote.selling_base(),
+      quoted_at: quote.quoted_at,
+      lifetime,
+      expiry: Expiry((made_at + lifetime).round_down(1ms), now),
+    }
 
-  // This comes first, since a withdrawal ends holds even if a later quote has overtaken it.
+    buying = Leg { ..selling, from: counter, to: base, exchange: quote.buying_base() }
+    @legs[(base, counter)] = selling
+    @legs[(counter, base)] = buying
+  }
+
+  // A withdrawal ends holds even if a later quote has overtaken it.
   if quote.is_withdrawal() {
-    latest = max(quoted_at, @withdrawals.get((base, counter)) else quoted_at)
+    latest = max(quote.quoted_at, @withdrawals.get((base, counter)) else quote.quoted_at)
     @withdrawals[(base, counter)] = latest
     @withdrawals[(counter, base)] = latest
   }
-
-  if @legs.get((base, counter)) is some(held) and not replaces(quote, held) { fail :superseded }
-
-  // A quote that has arrived has been made, even if the feed's clock says that's still to come.
-  made_at = min(quoted_at, now.wall)
-  expiry = Expiry((made_at + lifetime).round_down(1ms), now)
-  selling = Leg {
-    from: base,
-    to: counter,
-    exchange: quote.selling_base(),
-    quoted_at,
-    lifetime,
-    expiry,
-  }
-
-  @legs[(base, counter)] = selling
-  @legs[(counter, base)] = Leg { ..selling, from: counter, to: base, exchange: quote.buying_base() }
-  expiry.at
 }
 
-// The later date wins, and a tie goes to a withdrawal.
-fn replaces(quote: Quote, held: Leg) -> Bool {
-  quote.quoted_at > held.quoted_at or (quote.quoted_at == held.quoted_at and quote.is_withdrawal())
+// Whether this quote takes the place of its pair's current one. The later date wins, and a tie goes
+// to a withdrawal, unless that's just a repeat.
+fn Book.gives_way_to(self, quote: Quote) -> Bool {
+  current = @legs.get((quote.base.code, quote.counter.code)) else return true
+  if quote.quoted_at != current.quoted_at { return quote.quoted_at > current.quoted_at }
+  quote.is_withdrawal() and @expiry_if_current(quote) is none
+}
+
+// When the pair's current quote expires, or none unless it has exactly this quote's terms.
+fn Book.expiry_if_current(self, quote: Quote) -> Moment? {
+  selling = try @legs.get((quote.base.code, quote.counter.code))
+  buying = try @legs.get((quote.counter.code, quote.base.code))
+  lifetime = @lifetime_of(quote)
+  is_current = selling.exchange == quote.selling_base()
+    and buying.exchange == quote.buying_base()
+    and [selling, buying].all(leg => leg.quoted_at == quote.quoted_at and leg.lifetime == lifetime)
+  if is_current { selling.expiry.at } else { none }
+}
+
+fn Book.lifetime_of(self, quote: Quote) -> Duration {
+  min(quote.expires_at - quote.quoted_at, @max_age)
 }
 
 // The millisecond in which the server started, by the wall clock as it's set now. A date that was
 // read at start-up would shut out every new quote once the clock was set back.
 fn Book.start(self, now: Now) -> Moment { (now.wall - (now.steady - @started)).round_down(1ms) }
-
-// Whether the pair's two legs have exactly this quote's terms.
-fn Book.holds(self, quote: Quote, lifetime: Duration) -> Bool {
-  selling = @legs.get((quote.base.code, quote.counter.code)) else return false
-  buying = @legs.get((quote.counter.code, quote.base.code)) else return false
-  selling.exchange == quote.selling_base()
-    and buying.exchange == quote.buying_base()
-    and [selling, buying].all(leg => leg.quoted_at == quote.quoted_at and leg.lifetime == lifetime)
-}
 
 // Once the feed has been told that a quote is from the future, a copy is refused too and changes
 // nothing, whatever the clocks say when it comes.
