@@ -49,7 +49,7 @@ pub type Book {
   // A pair's current quote only counts as withdrawn if it's the withdrawal itself.
   claim every key, date in @withdrawals { @legs.get(key) is some(leg) and date <= leg.quoted_at }
   claim every key, leg in @legs {
-    (@withdrawals.get(key) == leg.quoted_at) == (leg.lifetime == 0s)
+    (@withdrawals.get(key) == leg.quoted_at) == leg.is_withdrawal()
   }
 
   // A withdrawal is for both directions.
@@ -63,25 +63,10 @@ pub fn Book.new(max_age: MaxAge, started: MonotonicTime) -> Book {
   Book { max_age, started, legs: Map(), withdrawals: Map(), refused: RefusedQuotes() }
 }
 
-// No pair has been forgotten since `earlier`, and any leg that has changed is newer, or is a
-// withdrawal with the same date.
-pub spec fn Book.follows(self, earlier: Book) -> Bool {
-  @max_age == earlier.max_age and @started == earlier.started and every key, leg in earlier.legs {
-    @legs.get(key) is some(current)
-      and current.quoted_at >= leg.quoted_at
-      and (current == leg or current.quoted_at > leg.quoted_at or current.lifetime == 0s)
-  }
-}
-
 // Whether this leg's pair has had a withdrawal that's dated no earlier than it, whichever arrived
 // first.
 pub fn Book.has_withdrawn(self, leg: Leg) -> Bool {
   @withdrawals.get((leg.from, leg.to)) is some(date) and date >= leg.quoted_at
-}
-
-// This leg is its pair's current one, or is older.
-pub spec fn Book.has_reached(self, leg: Leg) -> Bool {
-  @legs.get((leg.from, leg.to)) is some(current) and current.quoted_at >= leg.quoted_at
 }
 
 pub fn Book.fresh_leg(self, from: Code, to: Code, now: Now, min_left: Duration = 0s) -> read Leg? {
@@ -95,13 +80,38 @@ pub fn Book.fresh_leg(self, from: Code, to: Code, now: Now, min_left: Duration =
 // Only a quote whose two times are equal is a withdrawal. One that has merely expired by the time
 // it arrives still replaces an older one, but it withdraws nothing, so it ends no holds.
 pub fn Book.publish(edit self, quote: Quote, now: Now) -> Moment fails Rejection {
+  spec predates_start = (old self).predates_start(quote, now)
+  spec is_ahead = quote.quoted_at > now.wall + 2s
+  spec was_refused = (old @refused).list().has(quote)
+  spec previous = (old @legs).get((quote.base.code, quote.counter.code))
+  spec is_newest = previous is none or (previous is some(leg) and leg.quoted_at < quote.quoted_at)
+
+  // 1. Which quotes are refused.
+
+  // An earlier run may have replaced or withdrawn a quote from before the start, so none is
+  // accepted. Dates are in whole milliseconds.
+  claim (fails :before_start) == predates_start
+
+  // A quote from the future is refused, and so is any copy while it's among the latest 100,000.
+  claim (fails :dated_in_future) == ((is_ahead or was_refused) and not predates_start)
+  claim if fails :dated_in_future and not was_refused {
+    @refused.list() == ((old @refused).list() + [quote]).last_items(100_000)
+  } else {
+    identical(@refused, old @refused)
+  }
+
+  // Any other quote is accepted if it's the newest.
+  claim if is_newest and not (predates_start or is_ahead or was_refused) { succeeds }
+
+  // 2. What changes.
+
   // A refusal changes no price and ends no hold, unless it's of a withdrawal that counts.
+  claim if was_refused or predates_start { identical(self, old self) }
   claim if fails and (old self).withdrawal_date(quote, now) is none {
     identical(self, Book { ..old self, refused: @refused })
   }
 
-  claim if succeeds { result <= min(quote.expires_at, quote.quoted_at + @max_age) }
-
+  // An accepted quote is its pair's current one, in both directions.
   claim if succeeds {
     @legs.get((quote.base.code, quote.counter.code)) is some(selling)
       and @legs.get((quote.counter.code, quote.base.code)) is some(buying)
@@ -111,29 +121,23 @@ pub fn Book.publish(edit self, quote: Quote, now: Now) -> Moment fails Rejection
       and buying.expiry.at == result
   }
 
-  // An earlier run may have replaced or withdrawn a quote from before the start, so none is
-  // accepted. Dates are in whole milliseconds.
-  spec predates_start = (old self).predates_start(quote, now)
-  claim (fails :before_start) == predates_start
-
-  // A quote from the future is refused, and so is any copy while it's among the latest 100,000.
-  spec is_ahead = quote.quoted_at > now.wall + 2s
-  spec was_refused = (old @refused).list().has(quote)
-  claim (fails :dated_in_future) == ((is_ahead or was_refused) and not predates_start)
-  claim if was_refused or predates_start { identical(self, old self) }
-  claim if fails :dated_in_future and not was_refused {
-    @refused.list() == ((old @refused).list() + [quote]).last_items(100_000)
-  } else {
-    identical(@refused, old @refused)
+  // Other pairs are left alone.
+  claim every from: Code, to: Code {
+    (from, to) == (quote.base.code, quote.counter.code)
+      or (to, from) == (quote.base.code, quote.counter.code)
+      or @legs.get((from, to)) == (old @legs).get((from, to))
   }
 
-  // Any other quote is accepted if it's the newest, and isn't from before the start.
-  spec previous = (old @legs).get((quote.base.code, quote.counter.code))
-  spec is_newest = previous is none or (previous is some(leg) and leg.quoted_at < quote.quoted_at)
-  claim if is_newest and not (predates_start or is_ahead or was_refused) { succeeds }
+  // No datagram shuts out a feed that has the right time for more than two seconds.
+  claim every key, leg in @legs {
+    (old @legs).get(key) == leg or leg.quoted_at <= now.wall + 2s
+  }
 
-  // A new quote expires at the feed's time or at the maximum age, less however far ahead it's
-  // dated.
+  // 3. When a quote expires.
+
+  // That's never after the feed's time or the maximum age. A new quote expires at the first of
+  // those, less however far ahead it's dated.
+  claim if succeeds { result <= min(quote.expires_at, quote.quoted_at + @max_age) }
   spec lead = max(quote.quoted_at - now.wall, 0s)
   claim if succeeds and is_newest {
     result == (min(quote.expires_at, quote.quoted_at + @max_age) - lead).round_down(1ms)
@@ -152,6 +156,8 @@ pub fn Book.publish(edit self, quote: Quote, now: Now) -> Moment fails Rejection
       or (leg.expiry.at <= now.wall + allowed and leg.expiry.deadline <= now.steady + allowed)
   }
 
+  // 4. What a withdrawal does.
+
   // Whatever its reply, a withdrawal covers its pair's quotes up to its date, including any that
   // are still on their way. Nothing else withdraws a quote, and nothing undoes a withdrawal.
   claim every leg: Leg {
@@ -165,20 +171,9 @@ pub fn Book.publish(edit self, quote: Quote, now: Now) -> Moment fails Rejection
     } else {
       not fails :superseded
         and @legs.get((quote.base.code, quote.counter.code)) is some(current)
-        and (current.quoted_at, current.lifetime) == (date, 0s)
+        and current.quoted_at == date
+        and current.is_withdrawal()
     }
-  }
-
-  // No datagram shuts out a feed that has the right time for more than two seconds.
-  claim every key, leg in @legs {
-    (old @legs).get(key) == leg or leg.quoted_at <= now.wall + 2s
-  }
-
-  // Other pairs are left alone.
-  claim every from: Code, to: Code {
-    (from, to) == (quote.base.code, quote.counter.code)
-      or (to, from) == (quote.base.code, quote.counter.code)
-      or @legs.get((from, to)) == (old @legs).get((from, to))
   }
 
   if quote.quoted_at < @start(now) { fail :before_start }
@@ -255,26 +250,27 @@ fn Book.lifetime_of(self, quote: Quote) -> Duration {
 // read at start-up would shut out every new quote once the clock was set back.
 fn Book.start(self, now: Now) -> Moment { (now.wall - (now.steady - @started)).round_down(1ms) }
 
-// Once the feed has been told that a quote is from the future, a copy is refused too and changes
-// nothing, whatever the clocks say when it comes.
-pub fn Book.keeps_refusing(edit self, quote: Quote, now: Now, later: Now) -> ProofOnly<Bool>
-    fails nothing {
-  claim result
+// The rest is only for claims. It's kept apart from the code that they check, so that one slip
+// can't change both.
 
-  _ = @publish(quote, now) catch rejection {
-    if rejection is not :dated_in_future { return proof_only(true) }
-    before = copy self
-    _ = @publish(quote, later) catch again {
-      return proof_only(again is not :superseded and identical(self, before))
-    }
+// A withdrawal is kept as its pair's legs, like any quote. The maximum age is never nothing, so no
+// other leg has a lifetime of nothing.
+spec fn Leg.is_withdrawal(self) -> Bool { @lifetime == 0s }
 
-    return proof_only(false)
+// No pair has been forgotten since `earlier`, and any leg that has changed is newer, or is a
+// withdrawal with the same date.
+pub spec fn Book.follows(self, earlier: Book) -> Bool {
+  @max_age == earlier.max_age and @started == earlier.started and every key, leg in earlier.legs {
+    @legs.get(key) is some(current)
+      and current.quoted_at >= leg.quoted_at
+      and (current == leg or current.quoted_at > leg.quoted_at or current.is_withdrawal())
   }
-
-  proof_only(true)
 }
 
-// The rest is only for claims.
+// This leg is its pair's current one, or is older.
+pub spec fn Book.has_reached(self, leg: Leg) -> Bool {
+  @legs.get((leg.from, leg.to)) is some(current) and current.quoted_at >= leg.quoted_at
+}
 
 spec fn Book.predates_start(self, quote: Quote, now: Now) -> Bool {
   time_running = now.steady - @started
@@ -293,4 +289,23 @@ pub spec fn Book.withdraws(self, leg: Leg, quote: Quote, now: Now) -> Bool {
   pair = (quote.base.code, quote.counter.code)
   is_for_pair = (leg.from, leg.to) == pair or (leg.to, leg.from) == pair
   is_for_pair and @withdrawal_date(quote, now) is some(date) and leg.quoted_at <= date
+}
+
+// Once the feed has been told that a quote is from the future, a copy is refused too and changes
+// nothing, whatever the clocks say when it comes.
+pub fn Book.keeps_refusing(edit self, quote: Quote, now: Now, later: Now) -> ProofOnly<Bool>
+    fails nothing {
+  claim result
+
+  _ = @publish(quote, now) catch rejection {
+    if rejection is not :dated_in_future { return proof_only(true) }
+    before = copy self
+    _ = @publish(quote, later) catch again {
+      return proof_only(again is not :superseded and identical(self, before))
+    }
+
+    return proof_only(false)
+  }
+
+  proof_only(true)
 }
