@@ -1,11 +1,11 @@
 // Turns each datagram into its reply. Nothing here waits, or touches the network or the clock.
-import ./book { Book, Leg, MaxAge }
+import ./book { Book, Leg, MaxAge, Rejection }
 import ./currency { Currencies }
 import ./expiry { Now }
 import ./feed { FeedKey }
 import ./exchange { Amount }
 import ./holds { HoldRefusal, Holds, MaxHolds }
-import ./pricing { Goal, Order }
+import ./pricing { Goal, NoOffer, Order }
 import ./protocol { Refusal, Request }
 import ./quote { Quote }
 
@@ -133,55 +133,55 @@ fn Service.describe_currency(self, arguments: [[u8]]) -> Text fails Refusal {
 fn Service.publish(edit self, arguments: [[u8]], datagram: [u8], now: Now) -> Text fails Refusal {
   if not @feed_key.has_signed(datagram) { fail :bad_signature }
   quote = protocol.parse_quote(arguments, @currencies)
-  expires_at = @book.publish(quote, now) catch rejection {
-    match rejection {
-      :before_start => fail :before_start
-      :dated_in_future => fail :dated_in_future
-      :superseded => fail :superseded
-    }
-  }
-
+  expires_at = @book.publish(quote, now) catch reason { fail refusal_for_quote(reason) }
   "expires={expires_at.ms()}"
 }
 
 fn Service.price(self, arguments: [[u8]], now: Now, goal: fn(Amount) -> Goal) -> Text
     fails Refusal {
   order = protocol.parse_order(arguments, @currencies, goal)
-  offer = pricing.best_offer(@book, order, now) catch reason {
-    match reason {
-      :no_chain => fail :no_chain
-      :unconvertible_amount => fail :unconvertible_amount
-    }
-  }
-
+  offer = pricing.best_offer(@book, order, now) catch reason { fail refusal_for_price(reason) }
   protocol.offer_fields(order, offer)
 }
 
 fn Service.hold(edit self, arguments: [[u8]], now: Now) -> Text fails Refusal {
   (name, order) = protocol.parse_hold(arguments, @currencies)
-  offer = @holds.hold(name, order, @book, now) catch reason { fail refusal_for(reason) }
+  offer = @holds.hold(name, order, @book, now) catch reason { fail refusal_for_hold(reason) }
   protocol.offer_fields(order, offer)
 }
 
 fn Service.accept(edit self, arguments: [[u8]], now: Now) -> Text fails Refusal {
   (name, sent, received) = protocol.parse_acceptance(arguments)
   receipt = @holds.accept(name, sent, received, @book, now) catch reason {
-    fail refusal_for(reason)
+    fail refusal_for_hold(reason)
   }
 
   protocol.receipt_fields(receipt)
 }
 
-table refusal_for(reason: HoldRefusal) -> Refusal {
-  :name_taken                      => :name_taken
-  :too_many_holds                  => :too_many_holds
-  :unknown_hold                    => :unknown_hold
-  :wrong_amounts                   => :wrong_amounts
-  :ended(:accepted)                => :accepted
-  :ended(:expired)                 => :expired
-  :ended(:withdrawn)               => :withdrawn
-  :no_offer(:no_chain)             => :no_chain
-  :no_offer(:unconvertible_amount) => :unconvertible_amount
+// The book, pricing and the holds each have their own reasons to fail. These three tables say what
+// the sender is told for each.
+
+table refusal_for_quote(reason: Rejection) -> Refusal {
+  :before_start    => :before_start
+  :dated_in_future => :dated_in_future
+  :superseded      => :superseded
+}
+
+table refusal_for_price(reason: NoOffer) -> Refusal {
+  :no_chain             => :no_chain
+  :unconvertible_amount => :unconvertible_amount
+}
+
+table refusal_for_hold(reason: HoldRefusal) -> Refusal {
+  :name_taken        => :name_taken
+  :too_many_holds    => :too_many_holds
+  :unknown_hold      => :unknown_hold
+  :wrong_amounts     => :wrong_amounts
+  :ended(:accepted)  => :accepted
+  :ended(:expired)   => :expired
+  :ended(:withdrawn) => :withdrawn
+  :no_offer(why)     => refusal_for_price(why)
 }
 
 // No reply gives away anything about the key, now or through the quotes, beyond whether this
@@ -265,7 +265,7 @@ fn Service.outcome_for_holds(self, datagram: [u8], now: Now) -> (Holds, Text)? {
       :currency | :quote | :send | :deliver => return none
     }
   } catch reason {
-    return (after, protocol.error_reply(request.id, refusal_for(reason)))
+    return (after, protocol.error_reply(request.id, refusal_for_hold(reason)))
   }
 
   (after, protocol.ok_reply(request.id, fields))
