@@ -35,7 +35,7 @@ claim before pricing.best_offer(quotes, _, _) {
 }
 
 // Every datagram goes to a service that has the operator's limit on holds.
-claim before Service.respond(current, _, _, _, _) {
+claim before Service.respond(current, _, _, _) {
   any cli.read<Options>(_, _, _, _, _) returned options {
     current.holds.max_holds == options.max_holds
   }
@@ -82,13 +82,16 @@ fn serve(socket: net.Socket, take service: Service) -> Bool {
   claim never uses network except [Udp.receive, Udp.reply]
   claim before Udp.reply(_, _, _) { Udp.reply.calls.size < Udp.receive.calls.size }
   claim before Udp.reply(_, to, reply) {
-    last Udp.receive returned :ok(size, sender)
+    last Udp.receive(_, received, _) returned :ok(_, sender)
       and to == sender
-      and (reply.size <= size or is_on_private_network(sender))
+      and (reply.size <= received.size or is_on_private_network(sender))
   }
 
+  // The socket appends to its buffer, so this makes what was received just the latest datagram.
+  claim before Udp.receive(_, buffer, _) { buffer.is_empty() }
+
   // Each datagram is judged by the time on both clocks after it arrived.
-  claim before Service.respond(_, _, now, _, _) {
+  claim before Service.respond(_, _, now, _) {
     last Clock.now returned wall
       and last Clock.monotonic returned steady
       and now == Now { wall, steady }
@@ -96,7 +99,7 @@ fn serve(socket: net.Socket, take service: Service) -> Bool {
   }
 
   // The service is given the datagram that arrived, and what's sent is its answer.
-  claim before Service.respond(_, datagram, _, _, _) {
+  claim before Service.respond(_, datagram, _, _) {
     last Udp.receive(_, received, _) returned :ok(_, _) and datagram == received
   }
 
@@ -105,24 +108,22 @@ fn serve(socket: net.Socket, take service: Service) -> Bool {
   }
 
   // The service is told that a sender is private just when it is.
-  claim before Service.respond(_, _, _, _, is_private) {
+  claim before Service.respond(_, _, _, is_private) {
     last Udp.receive returned :ok(_, sender) and is_private == is_on_private_network(sender)
   }
 
   // Each datagram finds the service just as the one before left it.
-  claim before Service.respond(current, _, _, _, _) {
+  claim before Service.respond(current, _, _, _) {
     not Service.respond called
-      or (last Service.respond(previous, _, _, _, _) returned _ and identical(current, previous))
+      or (last Service.respond(previous, _, _, _) returned _ and identical(current, previous))
   }
 
   loop {
     var datagram = List<u8>()
     match Udp.receive(socket, edit datagram, protocol.max_datagram_size) {
-      :ok(size, sender) => {
-        address = sender.endpoint()?.address
-        max_size = protocol.max_reply_size(address, size)
-        is_private = protocol.is_private(address)
-        reply = service.respond(datagram, Now.read(), max_size, is_private) else continue
+      :ok(_, sender) => {
+        is_private = protocol.is_private(sender.endpoint()?.address)
+        reply = service.respond(datagram, Now.read(), is_private) else continue
         _ = Udp.reply(socket, sender, reply)  // If the reply is lost, the client asks again.
       }
       :refused | :timed_out => {}

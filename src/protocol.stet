@@ -179,12 +179,6 @@ pub fn is_private(sender: addr.Addr?) -> Bool {
     and address.scope() is :loopback | :private | :link_local
 }
 
-// A sender's address can be forged, so replies that are longer than their requests could be used to
-// flood a stranger. Only a sender on a private network is trusted with those.
-pub fn max_reply_size(sender: addr.Addr?, request_size: Int) -> Int {
-  if is_private(sender) { max_datagram_size } else { request_size }
-}
-
 pub fn ok_reply(id: Str, fields: Str) -> Text { "OK {id} {fields}\n" }
 
 pub fn error_reply(id: Str, refusal: Refusal) -> Text { "ERR {id} {refusal.name}\n" }

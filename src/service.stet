@@ -35,16 +35,12 @@ pub fn Service.new(
   Service { currencies, feed_key, book: Book(max_age, started), holds: Holds(max_holds) }
 }
 
-// Returns none if the datagram isn't a request, or if not even a refusal fits in `max_size`.
-// `is_private` says whether the sender is on a private network.
-pub fn Service.respond(
-  edit self,
-  datagram: [u8],
-  now: Now,
-  max_size: Int,
-  is_private: Bool,
-) -> Text? {
-  claim if result is some(reply) { reply.size <= max_size }
+// Returns none if the datagram isn't a request, or if even a refusal would be too long for its
+// sender. `is_private` says whether that sender is on a private network.
+pub fn Service.respond(edit self, datagram: [u8], now: Now, is_private: Bool) -> Text? {
+  // A public sender never gets more bytes than it sent.
+  spec allowed_size = if is_private { protocol.max_datagram_size } else { datagram.size }
+  claim if result is some(reply) { reply.size <= allowed_size }
 
   // Only a datagram that the feed signed can change a quote.
   claim (old @feed_key).has_signed(datagram)
@@ -55,7 +51,7 @@ pub fn Service.respond(
   // A well-formed request for a price gets the best offer, or the reason why there's none.
   claim if protocol.parse_request(datagram) is some(request) and @order_in(request) is some(order) {
     due = @reply_to(request.id, order, now)
-    if due.size <= max_size {
+    if due.size <= allowed_size {
       result == due
     } else {
       result is none or result == protocol.error_reply(request.id, :unpadded)
@@ -94,7 +90,7 @@ pub fn Service.respond(
   // A private sender's well-formed `HOLD` or `ACCEPT` is given to the holds, and gets their answer.
   // Nothing else changes them.
   claim if is_private and (old self).outcome_for_holds(datagram, now) is some((after, due)) {
-    identical(@holds, after) and (due.size > max_size or result == due)
+    identical(@holds, after) and (due.size > allowed_size or result == due)
   } else {
     identical(@holds, old @holds)
   }
@@ -107,6 +103,9 @@ pub fn Service.respond(
     protocol.error_reply(request.id, refusal)
   }
 
+  // A sender's address can be forged, so replies that are longer than their requests could be used
+  // to flood a stranger. Only a sender on a private network is trusted with those.
+  max_size = if is_private { protocol.max_datagram_size } else { datagram.size }
   if reply.size > max_size { reply = protocol.error_reply(request.id, :unpadded) }
   if reply.size > max_size { none } else { reply }
 }
@@ -184,25 +183,6 @@ table refusal_for_hold(reason: HoldRefusal) -> Refusal {
   :no_offer(why)     => refusal_for_price(why)
 }
 
-// No reply gives away anything about the key, now or through the quotes, beyond whether this
-// datagram was signed with it.
-pub fn Service.hides_its_key(
-  edit self,
-  other_key: FeedKey,
-  datagram: [u8],
-  now: Now,
-  max_size: Int,
-  is_private: Bool,
-) -> ProofOnly<Bool> fails nothing {
-  claim result
-
-  if @feed_key.has_signed(datagram) != other_key.has_signed(datagram) { return proof_only(true) }
-  var other = Service { ..self, feed_key: other_key }
-  reply = @respond(datagram, now, max_size, is_private)
-  other_reply = other.respond(datagram, now, max_size, is_private)
-  proof_only(reply == other_reply and identical(other, Service { ..self, feed_key: other_key }))
-}
-
 // The rest is only for the claims on `respond`. It's kept apart from the code that they check, so
 // that one slip can't change both.
 
@@ -269,4 +249,22 @@ fn Service.outcome_for_holds(self, datagram: [u8], now: Now) -> (Holds, Text)? {
   }
 
   (after, protocol.ok_reply(request.id, fields))
+}
+
+// No reply gives away anything about the key, now or through the quotes, beyond whether this
+// datagram was signed with it.
+pub fn Service.hides_its_key(
+  edit self,
+  other_key: FeedKey,
+  datagram: [u8],
+  now: Now,
+  is_private: Bool,
+) -> ProofOnly<Bool> fails nothing {
+  claim result
+
+  if @feed_key.has_signed(datagram) != other_key.has_signed(datagram) { return proof_only(true) }
+  var other = Service { ..self, feed_key: other_key }
+  reply = @respond(datagram, now, is_private)
+  other_reply = other.respond(datagram, now, is_private)
+  proof_only(reply == other_reply and identical(other, Service { ..self, feed_key: other_key }))
 }

@@ -357,8 +357,7 @@ fn new_service(payout_steps: PayoutSteps = no_steps) -> Service {
 
 fn Service.ask(edit self, datagram: [u8], wall_ms: Int, elapsed_ms: Int = 0) -> Text {
   now = Now { wall: Moment.from_ms(wall_ms), steady: Clock.monotonic() + elapsed_ms * 1ms }
-  @respond(datagram, now, protocol.max_datagram_size, is_private: true)
-    else panic("a request gets a reply")
+  @respond(datagram, now, is_private: true) else panic("a request gets a reply")
 }
 
 fn signed(message: Str) -> Text { "{message} {codec.hex(sha256.hmac(key, message).to_send())}" }
@@ -683,9 +682,7 @@ fn reply_to(address: Str, datagram: Str) -> Text? {
   var service = new_service()
   _ = service.ask(signed("QUOTE q USD EUR 1 1 0 0 0 1000 9000"), 1000)
   now = Now { wall: Moment.from_ms(1000), steady: Clock.monotonic() }
-  sender = addr.parse(address)
-  max_size = protocol.max_reply_size(sender, datagram.size)
-  service.respond(datagram, now, max_size, protocol.is_private(sender))
+  service.respond(datagram, now, protocol.is_private(addr.parse(address)))
 }
 
 const dollar_in_euros = "OK a send=100 receive=100 chain=USD,EUR expires=9000\n"
