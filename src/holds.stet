@@ -209,7 +209,7 @@ pub fn Holds.accept(
   ending = held.ending else lapse(held.offer, book, now) else :accepted
   held.ending = ending
   if ending is not :accepted { fail :ended(ending) }
-  Receipt(held.offer, held.order.step)
+  Receipt(held.offer, held.order)
 }
 
 // Returns why a held offer can't be honored now, or none if it can.

@@ -173,7 +173,7 @@ fn price(take legs: List<Leg>, order: Order) -> Offer? {
 }
 
 // These two run for every chain, so the usual step of 1 is spared the division.
-fn Order.rounded_down(self, amount: Amount) -> Amount? {
+pub fn Order.rounded_down(self, amount: Amount) -> Amount? {
   if @step == 1 { amount } else { Amount.of(amount.round_down(@step)) }
 }
 

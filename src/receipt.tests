@@ -7,7 +7,7 @@ fn receipt_for(order: Order) -> Receipt {
   pounds = Quote { ..plain_quote(gbp, usd, 1.2700, 1.2705), fee_bps: 20, counter_fee: 7 }
   yen = Quote { ..plain_quote(usd, jpy, 149.50, 149.55), base_fee: 30, counter_fee: 50 }
   for quote in [pounds, yen] { _ = book.publish(quote, after(0s)) }
-  Receipt(best_offer(book, order, after(0s)), order.step)
+  Receipt(best_offer(book, order, after(0s)), order)
 }
 
 test "a receipt has the amount in each currency, and each exchange's fee" {
