@@ -1,17 +1,15 @@
 // These tests run the real main on a simulated network and clock.
-import codec
 import fake_net
-import sha256
 import system
 import tasks
 import server/scenarios {
   checkpoint, kill, move_clock, run_command, send_sigterm, start, start_command, udp_connect_to,
   wait, write_bytes,
 }
+import ./samples { signed, test_feed_key, test_key }
 
 with scenarios
 
-const feed_key = "a key for the tests only"
 const currency_list = `{"USD": 2, "EUR": 2, "GBP": 2, "JPY": 0, "KWD": 3, "CHF": 2}`
 
 const usual_settings: List<Text> = [
@@ -19,7 +17,7 @@ const usual_settings: List<Text> = [
   "127.0.0.1:8090",
   "--currencies",
   "currencies.json",
-  "FEED_KEY={feed_key}",
+  "FEED_KEY={test_key}",
 ]
 
 fn with_server(flags: [Text] = [], scenario: fn()) {
@@ -37,13 +35,9 @@ fn ask(datagram: [u8], client: Str = "client") -> Text {
   write_bytes(client, datagram, 100ms).bytes().utf8_lossy()
 }
 
-fn signed(message: Str, key: [u8] = feed_key) -> Text {
-  "{message} {codec.hex(sha256.hmac(key, message).to_send())}\n"
-}
-
-// `terms` is the pair, its rates and its fees.
+// `terms` is the pair, its rates and its fees. The line end isn't part of what's signed.
 fn quote_datagram(terms: Str, quoted_at: Moment, lifetime: Duration = 30s) -> Text {
-  signed("QUOTE q {terms} {quoted_at.ms()} {(quoted_at + lifetime).ms()}")
+  signed("QUOTE q {terms} {quoted_at.ms()} {(quoted_at + lifetime).ms()}") + "\n"
 }
 
 // Publishes a quote that's made now, and returns when it expires.
@@ -875,8 +869,7 @@ fn ask_from(address: Str, datagram: Str) -> Text {
 // never fail.
 fn while_serving(host: net.Host = "127.0.0.1", clients: fn()) {
   currencies = Currencies(Map.of_pairs([("EUR", 2), ("USD", 2), ("JPY", 0)]))
-  key = FeedKey.of(feed_key) else panic("it's long enough")
-  service = Service(currencies, key, 60s, started: Clock.monotonic(), max_holds: 10)
+  service = Service(currencies, test_feed_key(), 60s, started: Clock.monotonic(), max_holds: 10)
   socket = net.listen_udp(host, 8090)
   tasks.cancel_when(clients, () => { expect serve(socket, service) })
 }
@@ -993,7 +986,7 @@ test "the key is never printed or logged" {
     expect ask("QUOTE q unsigned") == "ERR q bad_signature\n"
     send_sigterm()
     expect since.output() == "listening on 127.0.0.1:8090\n"
-    expect not since.was_logged(feed_key)
+    expect not since.was_logged(test_key)
   })
 }
 
@@ -1023,7 +1016,7 @@ test "a malformed quote is refused with a reason" {
 }
 
 // Returns the exit code of a server that's expected not to start.
-fn exit_code(list: Str = currency_list, key: Str = feed_key, flags: Str = "") -> Int {
+fn exit_code(list: Str = currency_list, key: Str = test_key, flags: Str = "") -> Int {
   var code = 0
   scenarios.run(
     main,

@@ -1,7 +1,10 @@
-// Currencies and quotes that several modules' tests share.
+// The currencies, quotes and key that several modules' tests share.
+import codec
+import sha256
 import ./book { Book, MaxAge }
 import ./currency { Currency }
 import ./expiry { Now }
+import ./feed { FeedKey }
 import ./quote { Quote, Rate }
 
 pub const usd = Currency { code: ['U', 'S', 'D'], places: 2 }
@@ -33,4 +36,12 @@ pub fn plain_quote(base: Currency, counter: Currency, bid: Rate, ask: Rate) -> Q
     quoted_at: noon,
     expires_at: noon + 30s,
   }
+}
+
+pub const test_key = "a key for the tests only"
+
+pub fn test_feed_key() -> FeedKey { FeedKey.of(test_key) else panic("it's long enough") }
+
+pub fn signed(message: Str, key: [u8] = test_key) -> Text {
+  "{message} {codec.hex(sha256.hmac(key, message).to_send())}"
 }

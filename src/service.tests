@@ -1,11 +1,9 @@
 // Compares the service's replies with a slow model, which is written from README.md. The model
 // keeps every quote, tries every route, and finds a reverse amount by bisection.
 import addr
-import codec
 import random
-import sha256
+import ./samples { signed, test_feed_key }
 
-const key = "a key for the tests only"
 const max_age_ms = 20_000
 const max_holds = 4
 
@@ -351,16 +349,13 @@ fn new_service(payout_steps: PayoutSteps = no_steps) -> Service {
     Currencies(Map.of(Money.all, money => (Text(money.code), currency.Places(money.places))))
   entries = Money.all.map(money => "{money.code}={payout_steps[Int(money)]}")
   currencies.set_payout_steps(entries.join(","))
-  feed_key = FeedKey.of(key) else panic("it's long enough")
-  Service(currencies, feed_key, max_age_ms * 1ms, started: Clock.monotonic(), max_holds: max_holds)
+  Service(currencies, test_feed_key(), max_age_ms * 1ms, Clock.monotonic(), max_holds)
 }
 
 fn Service.ask(edit self, datagram: [u8], wall_ms: Int, elapsed_ms: Int = 0) -> Text {
   now = Now { wall: Moment.from_ms(wall_ms), steady: Clock.monotonic() + elapsed_ms * 1ms }
   @respond(datagram, now, is_private: true) else panic("a request gets a reply")
 }
-
-fn signed(message: Str) -> Text { "{message} {codec.hex(sha256.hmac(key, message).to_send())}" }
 
 fn Terms.rate_text(self, billionths: Int) -> Text {
   if @has_exponents { return "{billionths}e-9" }
