@@ -48,10 +48,75 @@ fn publish(terms: Str, lifetime: Duration = 30s) -> Int {
   expires
 }
 
+fn withdrawal_datagram(terms: Str, quoted_at: Moment) -> Text {
+  quote_datagram(terms, quoted_at, lifetime: 0s)
+}
+
+// Withdraws the pair as of now.
+fn withdraw(pair: Str) { _ = publish("{pair} 1 1 0 0 0", lifetime: 0s) }
+
+// A scene begins as the server starts, so a quote that's dated even a little earlier would get
+// `before_start`. After this, one can be backdated by up to three seconds.
+fn allow_backdating() { wait(3s) }
+
+const strangers_key = "a stranger's guess at the key"
+
+// At the right rate 100 euros fetch 108 dollars, and at the mistaken one ten times as many.
+const right_rate = "EUR USD 1.08 1.09 0 0 0"
+const mistaken_rate = "EUR USD 10.8 10.9 0 0 0"
+
+const euro_receipt = "OK c chain=EUR,USD amounts=10000,10800 fees=0\n"
+
+fn hold_euros(name: Str) -> Text { ask("HOLD a {name} SEND 10000 EUR USD 0") }
+
+// Whether this reply offers so much for 10,000 of the smallest unit that's sent.
+fn gives(reply: Str, received: Int) -> Bool {
+  reply.starts_with("OK a send=10000 receive={received} ")
+}
+
+// Holds one price as h1 and as h2, and returns the reply that both got.
+fn hold_euros_twice() -> Text {
+  expires = publish(right_rate)
+  answer = "OK a send=10000 receive=10800 chain=EUR,USD expires={expires}\n"
+  for name in ["h1", "h2"] { expect hold_euros(name) == answer }
+  answer
+}
+
+// Holds a better price for euros in dollars that expires soon, and a worse one that lasts.
+fn hold_quick_and_slow() {
+  direct = publish(right_rate, lifetime: 8s)
+  chained = publish("EUR GBP 0.85 0.86 0 0 0", lifetime: 60s)
+  _ = publish("GBP USD 1.27 1.28 0 0 0", lifetime: 60s)
+  expect ask("HOLD a quick SEND 10000 EUR USD 5000")
+    == "OK a send=10000 receive=10800 chain=EUR,USD expires={direct}\n"
+  expect ask("HOLD a slow SEND 10000 EUR USD 61000") == "ERR a no_chain\n"
+  expect ask("HOLD a slow SEND 10000 EUR USD 20000")
+    == "OK a send=10000 receive=10795 chain=EUR,GBP,USD expires={chained}\n"
+}
+
+// Sets up README.md's market, and returns when a price for pounds in yen expires.
+fn quote_pounds_and_yen(yen_lifetime: Duration = 60s) -> Int {
+  pounds = publish("GBP USD 1.2700 1.2705 20 0 0", lifetime: 60s)
+  yen = publish("USD JPY 149.50 149.55 0 30 50", lifetime: yen_lifetime)
+  min(pounds, yen)
+}
+
+// Holds three prices for pounds in yen, and then quotes a worse rate. Returns when they expire.
+fn hold_yen_and_move_the_market() -> Int {
+  expires = quote_pounds_and_yen(yen_lifetime: 30s)
+  rest = "chain=GBP,USD,JPY expires={expires}\n"
+  expect ask("HOLD a h1 SEND 10000 GBP JPY 0") == "OK a send=10000 receive=18902 {rest}"
+  expect ask("HOLD a h2 DELIVER 20000 GBP JPY 0") == "OK a send=10580 receive=20000 {rest}"
+  expect ask("HOLD a h3 DELIVER 20000 GBP JPY 0") == "OK a send=10580 receive=20000 {rest}"
+
+  _ = publish("USD JPY 140 141 0 40 50", lifetime: 60s)
+  expect gives(ask("SEND a 10000 GBP JPY"), 17_687)
+  expires
+}
+
 test "money is converted through a chain, forward and in reverse" {
   with_server(() => {
-    _ = publish("GBP USD 1.2700 1.2705 20 0 0")
-    expires = publish("USD JPY 149.50 149.55 0 30 50", lifetime: 20s)
+    expires = quote_pounds_and_yen(yen_lifetime: 20s)
     rest = "chain=GBP,USD,JPY expires={expires}\n"
 
     // 100 pounds, less 0.2%, fetch 126.74 dollars. Less 30 cents, those fetch 18,902.78 yen.
@@ -108,7 +173,7 @@ test "no answer is given once its `expires` has come, though the maximum age has
 test "a withdrawal's rates are never used, though the feed's clock is ahead" {
   with_server(() => {
     _ = publish("USD JPY 150 151 0 0 0")
-    withdrawal = quote_datagram("USD JPY 1 1 0 0 0", Clock.now() + 1500ms, lifetime: 0s)
+    withdrawal = withdrawal_datagram("USD JPY 1 1 0 0 0", Clock.now() + 1500ms)
     expect ask(withdrawal).starts_with("OK q ")
     expect ask("SEND a 1000000 JPY USD") == "ERR a no_chain\n"
   })
@@ -139,7 +204,7 @@ test "a quote expires on time when the clock is set back, and at once when it ju
 
 test "a quote isn't used while the clock is set back, and is again once it's put forward" {
   with_server(() => {
-    direct = publish("EUR USD 1.08 1.09 0 0 0")
+    direct = publish(right_rate)
     move_clock(-1h)
     expect ask("SEND a 10000 EUR USD") == "ERR a no_chain\n"
     expect ask("DELIVER a 10800 EUR USD") == "ERR a no_chain\n"
@@ -159,7 +224,7 @@ test "a quote isn't used while the clock is set back, and is again once it's put
 test "small steps back add up, and sending the quote again doesn't undo them" {
   with_server(() => {
     expires = (Clock.now() + 30s).ms()
-    quote = quote_datagram("EUR USD 1.08 1.09 0 0 0", Clock.now())
+    quote = quote_datagram(right_rate, Clock.now())
     expect ask(quote) == "OK q expires={expires}\n"
     wait(10s)
     move_clock(-1500ms)
@@ -245,7 +310,7 @@ test "a withdrawn rate doesn't come back after a restart, and the pair can be qu
   with_server(() => {
     quote = quote_datagram("USD JPY 150 151 0 0 0", Clock.now(), 60s)
     expect ask(quote).starts_with("OK q ")
-    withdrawal = quote_datagram("USD JPY 150 151 0 0 0", Clock.now(), 0s)
+    withdrawal = withdrawal_datagram("USD JPY 150 151 0 0 0", Clock.now())
     expect ask(withdrawal).starts_with("OK q ")
     wait(1s)
     kill()
@@ -264,8 +329,8 @@ test "a withdrawn rate doesn't come back after a restart, and the pair can be qu
 test "a quote from before the start is first checked for its signature and its form" {
   with_server(() => {
     made = Clock.now() - 1h
-    message = "QUOTE q EUR USD 1.08 1.09 0 0 0 {made.ms()} {(made + 30s).ms()}"
-    expect ask(signed(message, key: "a stranger's guess at the key")) == "ERR q bad_signature\n"
+    message = "QUOTE q {right_rate} {made.ms()} {(made + 30s).ms()}"
+    expect ask(signed(message, key: strangers_key)) == "ERR q bad_signature\n"
     expect ask(quote_datagram("EUR USD 1.09 1.08 0 0 0", made)) == "ERR q bad_rate\n"
     expect ask(signed(message)) == "ERR q before_start\n"
   })
@@ -275,8 +340,7 @@ test "a late quote is taken if it's dated since the start" {
   with_server(() => {
     wait(20s)
     now = Clock.now()
-    expect ask(quote_datagram("EUR USD 1.08 1.09 0 0 0", now - 10s))
-      == "OK q expires={(now + 20s).ms()}\n"
+    expect ask(quote_datagram(right_rate, now - 10s)) == "OK q expires={(now + 20s).ms()}\n"
     expect ask(quote_datagram("GBP USD 1.27 1.28 0 0 0", now - 25s, 60s)) == "ERR q before_start\n"
   })
 }
@@ -284,30 +348,14 @@ test "a late quote is taken if it's dated since the start" {
 test "a withdrawal that's refused while the server's clock is ahead has to be sent again" {
   with_server(() => {
     _ = publish("USD JPY 150 151 0 0 0")
-    withdrawal = quote_datagram("USD JPY 150 151 0 0 0", Clock.now(), 0s)
+    withdrawal = withdrawal_datagram("USD JPY 150 151 0 0 0", Clock.now())
     move_clock(1h)
     expect ask(withdrawal) == "ERR q before_start\n"
     move_clock(-1h)
-    expect ask("SEND a 10000 USD JPY").starts_with("OK a send=10000 receive=15000 ")
+    expect gives(ask("SEND a 10000 USD JPY"), 15_000)
     expect ask(withdrawal).starts_with("OK q ")
     expect ask("SEND a 10000 USD JPY") == "ERR a no_chain\n"
   })
-}
-
-fn withdraw(pair: Str) { _ = publish("{pair} 1 1 0 0 0", lifetime: 0s) }
-
-// Holds three prices for pounds in yen, and then quotes a worse rate. Returns when they expire.
-fn hold_yen_and_move_the_market() -> Int {
-  _ = publish("GBP USD 1.2700 1.2705 20 0 0", lifetime: 60s)
-  expires = publish("USD JPY 149.50 149.55 0 30 50")
-  rest = "chain=GBP,USD,JPY expires={expires}\n"
-  expect ask("HOLD a h1 SEND 10000 GBP JPY 0") == "OK a send=10000 receive=18902 {rest}"
-  expect ask("HOLD a h2 DELIVER 20000 GBP JPY 0") == "OK a send=10580 receive=20000 {rest}"
-  expect ask("HOLD a h3 DELIVER 20000 GBP JPY 0") == "OK a send=10580 receive=20000 {rest}"
-
-  _ = publish("USD JPY 140 141 0 40 50", lifetime: 60s)
-  expect ask("SEND a 10000 GBP JPY").starts_with("OK a send=10000 receive=17687 ")
-  expires
 }
 
 test "a held price outlasts a newer quote until its own expiry, and its name has one set of terms" {
@@ -333,25 +381,13 @@ test "a held price outlasts a newer quote until its own expiry, and its name has
   })
 }
 
-// Holds a better price for euros in dollars that expires soon, and a worse one that lasts.
-fn hold_quick_and_slow() {
-  direct = publish("EUR USD 1.08 1.09 0 0 0", lifetime: 8s)
-  chained = publish("EUR GBP 0.85 0.86 0 0 0", lifetime: 60s)
-  _ = publish("GBP USD 1.27 1.28 0 0 0", lifetime: 60s)
-  expect ask("HOLD a quick SEND 10000 EUR USD 5000")
-    == "OK a send=10000 receive=10800 chain=EUR,USD expires={direct}\n"
-  expect ask("HOLD a slow SEND 10000 EUR USD 61000") == "ERR a no_chain\n"
-  expect ask("HOLD a slow SEND 10000 EUR USD 20000")
-    == "OK a send=10000 receive=10795 chain=EUR,GBP,USD expires={chained}\n"
-}
-
 test "a hold uses only the quotes that have long enough left when it's made" {
   with_server(() => {
     hold_quick_and_slow()
     expect ask("HOLD a tiny SEND 1 EUR USD 20000") == "ERR a unconvertible_amount\n"
     expect ask("SEND a 1 EUR USD").starts_with("OK a send=1 receive=1 ")
     wait(7s)
-    expect ask("HOLD a quick SEND 10000 EUR USD 5000").starts_with("OK a send=10000 receive=10800 ")
+    expect gives(ask("HOLD a quick SEND 10000 EUR USD 5000"), 10_800)
   })
 }
 
@@ -369,7 +405,7 @@ test "a withdrawn hold is told as expired if it's that too, unless it has been t
 
 test "a malformed hold is refused with the first reason that applies, and keeps nothing" {
   with_server(() => {
-    _ = publish("EUR USD 1.08 1.09 0 0 0")
+    _ = publish(right_rate)
     for (arguments, reason) in [
       ("h1 BUY 10000 EUR USD 0", "bad_request"),
       ("h1 SEND 10000 EUR USD", "bad_request"),
@@ -405,7 +441,7 @@ test "an accepted hold gives the amounts that it showed, and its receipt outlast
     expect ask("ACCEPT c h9 10000 18902") == "ERR c unknown_hold\n"
 
     wait(31s)
-    expect ask("SEND a 10000 GBP JPY").starts_with("OK a send=10000 receive=17687 ")
+    expect gives(ask("SEND a 10000 GBP JPY"), 17_687)
     expect ask("ACCEPT c h1 10000 18902") == receipt
     expect ask("HOLD a h1 SEND 10000 GBP JPY 0") == "ERR a accepted\n"
     expect ask("ACCEPT c h3 10580 20000") == "ERR c expired\n"
@@ -421,30 +457,19 @@ test "a withdrawal ends its pair's holds for good, and a late copy ends no newer
   with_server(() => {
     hold_quick_and_slow()
     _ = publish("GBP USD 1.26 1.27 0 0 0", lifetime: 60s)
-    withdrawal = quote_datagram("USD GBP 1 1 0 0 0", Clock.now(), 0s)
+    withdrawal = withdrawal_datagram("USD GBP 1 1 0 0 0", Clock.now())
     expect ask(withdrawal).starts_with("OK q ")
     _ = publish("GBP USD 1.27 1.28 0 0 0", lifetime: 60s)
     expect ask("ACCEPT c slow 10000 10795") == "ERR c withdrawn\n"
-    expect ask("ACCEPT c quick 10000 10800") == "OK c chain=EUR,USD amounts=10000,10800 fees=0\n"
+    expect ask("ACCEPT c quick 10000 10800") == euro_receipt
 
-    expect ask("HOLD a again SEND 10000 EUR USD 20000")
-      .starts_with("OK a send=10000 receive=10795 ")
+    expect gives(ask("HOLD a again SEND 10000 EUR USD 20000"), 10_795)
     expect ask(withdrawal) == "ERR q superseded\n"
     expect ask("ACCEPT c again 10000 10795")
       == "OK c chain=EUR,GBP,USD amounts=10000,8500,10795 fees=0,0\n"
     wait(70s)
     expect ask("ACCEPT c slow 10000 10795") == "ERR c withdrawn\n"
   })
-}
-
-const euro_receipt = "OK c chain=EUR,USD amounts=10000,10800 fees=0\n"
-
-// Holds one price as h1 and as h2, and returns the reply that both got.
-fn hold_euros_twice() -> Text {
-  expires = publish("EUR USD 1.08 1.09 0 0 0")
-  answer = "OK a send=10000 receive=10800 chain=EUR,USD expires={expires}\n"
-  for name in ["h1", "h2"] { expect ask("HOLD a {name} SEND 10000 EUR USD 0") == answer }
-  answer
 }
 
 test "setting the clock only ends a hold for good if a reply says that it has expired" {
@@ -466,18 +491,18 @@ test "a hold counts toward the limit until it's forgotten, and a restart forgets
   with_server(flags: ["--max-holds", "2"], () => {
     quoted_at = Clock.now()
     answer = hold_euros_twice()
-    expect ask("HOLD a h3 SEND 10000 EUR USD 0") == "ERR a too_many_holds\n"
+    expect hold_euros("h3") == "ERR a too_many_holds\n"
     expect ask("HOLD a h3 SEND 10000 EUR GBP 0") == "ERR a no_chain\n"
     expect ask("ACCEPT c h1 10000 10800") == euro_receipt
-    expect ask("HOLD a h3 SEND 10000 EUR USD 0") == "ERR a too_many_holds\n"
-    expect ask("HOLD a h2 SEND 10000 EUR USD 0") == answer
+    expect hold_euros("h3") == "ERR a too_many_holds\n"
+    expect hold_euros("h2") == answer
 
     wait(quoted_at + 329s - Clock.now())
     expect ask("ACCEPT c h1 10000 10800") == euro_receipt
     wait(2s)
     expect ask("ACCEPT c h1 10000 10800") == "ERR c unknown_hold\n"
-    _ = publish("EUR USD 1.08 1.09 0 0 0")
-    expect ask("HOLD a h3 SEND 10000 EUR USD 0").starts_with("OK a send=10000 receive=10800 ")
+    _ = publish(right_rate)
+    expect gives(hold_euros("h3"), 10_800)
 
     kill()
     start([])
@@ -488,7 +513,7 @@ test "a hold counts toward the limit until it's forgotten, and a restart forgets
 test "when clients accept a hold just as the feed withdraws it, they're all told one ending" {
   with_server(() => {
     _ = hold_euros_twice()
-    withdrawal = quote_datagram("EUR USD 1 1 0 0 0", Clock.now(), 0s)
+    withdrawal = withdrawal_datagram("EUR USD 1 1 0 0 0", Clock.now())
     feed = each(0, 2, 4)
     replies = simulate(only: [], () => tasks.map_index(5, i => {
       ask(if i == feed { withdrawal } else { "ACCEPT c h1 10000 10800" }, client: "client-{i}")
@@ -501,17 +526,9 @@ test "when clients accept a hold just as the feed withdraws it, they're all told
   })
 }
 
-fn hold_euros(name: Str) -> Text { ask("HOLD a {name} SEND 10000 EUR USD 0") }
-
-// Whether this reply offers so many cents for 100 euros.
-fn gives(reply: Str, cents: Int) -> Bool { reply.starts_with("OK a send=10000 receive={cents} ") }
-
-const mistaken_rate = "EUR USD 10.8 10.9 0 0 0"
-const right_rate = "EUR USD 1.08 1.09 0 0 0"
-
 test "a withdrawal that's overtaken ends the holds on earlier quotes, and no others" {
   with_server(() => {
-    wait(3s)
+    allow_backdating()
     now = Clock.now()
     expect ask(quote_datagram(mistaken_rate, now - 30ms, 60s)).starts_with("OK q ")
     for name in ["h1", "h2"] { expect gives(hold_euros(name), 108_000) }
@@ -520,7 +537,7 @@ test "a withdrawal that's overtaken ends the holds on earlier quotes, and no oth
     expect ask(quote_datagram(right_rate, now - 10ms, 60s)).starts_with("OK q ")
     expect gives(hold_euros("h3"), 10_800)
 
-    expect ask(quote_datagram("USD EUR 1 1 0 0 0", now - 20ms, 0s)) == "ERR q superseded\n"
+    expect ask(withdrawal_datagram("USD EUR 1 1 0 0 0", now - 20ms)) == "ERR q superseded\n"
     expect ask("ACCEPT a h1 10000 108000") == "ERR a withdrawn\n"
     expect hold_euros("h1") == "ERR a withdrawn\n"
     expect ask("ACCEPT a h2 10000 108000") == receipt
@@ -531,15 +548,15 @@ test "a withdrawal that's overtaken ends the holds on earlier quotes, and no oth
 
 test "a withdrawal takes the place of a quote with its own date, and of no later one" {
   with_server(() => {
-    wait(3s)
+    allow_backdating()
     now = Clock.now()
     quote = quote_datagram(mistaken_rate, now, 60s)
     expect ask(quote).starts_with("OK q ")
     expect gives(hold_euros("h1"), 108_000)
-    expect ask(quote_datagram(mistaken_rate, now - 1ms, 0s)) == "ERR q superseded\n"
+    expect ask(withdrawal_datagram(mistaken_rate, now - 1ms)) == "ERR q superseded\n"
     expect gives(hold_euros("h1"), 108_000)
 
-    expect ask(quote_datagram(mistaken_rate, now, 0s)) == "OK q expires={now.ms()}\n"
+    expect ask(withdrawal_datagram(mistaken_rate, now)) == "OK q expires={now.ms()}\n"
     expect ask("SEND a 10000 EUR USD") == "ERR a no_chain\n"
     expect ask("ACCEPT a h1 10000 108000") == "ERR a withdrawn\n"
     expect ask(quote) == "ERR q superseded\n"
@@ -548,10 +565,10 @@ test "a withdrawal takes the place of a quote with its own date, and of no later
 
 test "a pair can be withdrawn before it's quoted, and again with the same date" {
   with_server(() => {
-    wait(3s)
+    allow_backdating()
     now = Clock.now()
     for rates in ["1 1", "2 2"] {
-      expect ask(quote_datagram("EUR USD {rates} 0 0 0", now - 10ms, 0s))
+      expect ask(withdrawal_datagram("EUR USD {rates} 0 0 0", now - 10ms))
         == "OK q expires={(now - 10ms).ms()}\n"
     }
 
@@ -562,7 +579,7 @@ test "a pair can be withdrawn before it's quoted, and again with the same date" 
 
 test "a quote that arrives expired takes away the price, but isn't a withdrawal" {
   with_server(() => {
-    wait(3s)
+    allow_backdating()
     now = Clock.now()
     expect ask(quote_datagram(right_rate, now - 30ms, 60s)).starts_with("OK q ")
     expect gives(hold_euros("h1"), 10_800)
@@ -579,7 +596,7 @@ test "when a withdrawal, the right rate and a client race, only the mistaken rat
     expect gives(hold_euros("h1"), 108_000)
     now = Clock.now()
     datagrams = [
-      quote_datagram(mistaken_rate, now, 0s),
+      withdrawal_datagram(mistaken_rate, now),
       quote_datagram(right_rate, now + 1ms),
       "HOLD a h2 SEND 10000 EUR USD 0",
     ]
@@ -608,7 +625,6 @@ fn with_capital_signature(datagram: Str) -> Text {
 
 test "a quote that was dated in the future is refused again once its time has come" {
   with_server(() => {
-    wait(3s)
     began = Clock.now()
     refused = quote_datagram(mistaken_rate, began + 5s, 60s)
     expect ask(refused) == "ERR q dated_in_future\n"
@@ -657,11 +673,10 @@ test "a refused quote is known by its values, whatever its id, and until a resta
 
 test "a withdrawal from the future counts once, and shuts out the feed for two seconds" {
   with_server(() => {
-    wait(3s)
     began = Clock.now()
     _ = publish(mistaken_rate, lifetime: 60s)
     expect gives(hold_euros("h1"), 108_000)
-    withdrawal = quote_datagram(mistaken_rate, Clock.now() + each(3s, 1h), 0s)
+    withdrawal = withdrawal_datagram(mistaken_rate, Clock.now() + each(3s, 1h))
     expect ask(withdrawal) == "ERR q dated_in_future\n"
     expect ask("SEND a 10000 EUR USD") == "ERR a no_chain\n"
     expect ask("ACCEPT a h1 10000 108000") == "ERR a withdrawn\n"
@@ -679,14 +694,13 @@ test "a withdrawal from the future counts once, and shuts out the feed for two s
 
 test "a forged, malformed or ancient withdrawal changes nothing, and nor does a future quote" {
   with_server(() => {
-    wait(3s)
     _ = publish(right_rate, lifetime: 60s)
     expect gives(hold_euros("h1"), 10_800)
     ahead = Clock.now() + 1h
     message = "QUOTE q {right_rate} {ahead.ms()} {ahead.ms()}"
-    expect ask(signed(message, key: "a stranger's guess at the key")) == "ERR q bad_signature\n"
-    expect ask(quote_datagram("EUR USD 1.09 1.08 0 0 0", ahead, 0s)) == "ERR q bad_rate\n"
-    expect ask(quote_datagram(right_rate, Clock.now() - 1h, 0s)) == "ERR q before_start\n"
+    expect ask(signed(message, key: strangers_key)) == "ERR q bad_signature\n"
+    expect ask(withdrawal_datagram("EUR USD 1.09 1.08 0 0 0", ahead)) == "ERR q bad_rate\n"
+    expect ask(withdrawal_datagram(right_rate, Clock.now() - 1h)) == "ERR q before_start\n"
     expect ask(quote_datagram(mistaken_rate, ahead, 60s)) == "ERR q dated_in_future\n"
     expect gives(ask("SEND a 10000 EUR USD"), 10_800)
     expect ask("ACCEPT c h1 10000 10800") == euro_receipt
@@ -711,16 +725,10 @@ test "a malformed acceptance is refused with the first reason that applies" {
 // A scene would take a separate `CHF=5` for an environment variable.
 const cash_steps: List<Text> = ["--payout-steps=CHF=5,JPY=10,USD=1"]
 
-// Returns the end of a reply that gives a price for pounds in yen.
-fn quote_pounds_and_yen() -> Text {
-  expires = publish("GBP USD 1.2700 1.2705 20 0 0", lifetime: 60s)
-  _ = publish("USD JPY 149.50 149.55 0 30 50", lifetime: 60s)
-  "chain=GBP,USD,JPY expires={expires}\n"
-}
-
 test "a payout is rounded down to its currency's step" {
   with_server(flags: cash_steps, () => {
-    rest = quote_pounds_and_yen()
+    expires = quote_pounds_and_yen()
+    rest = "chain=GBP,USD,JPY expires={expires}\n"
     expect ask("SEND a 10000 GBP JPY") == "OK a send=10000 receive=18900 {rest}"
     expect ask("SEND a 10004 GBP JPY") == "OK a send=10004 receive=18900 {rest}"
     expect ask("DELIVER a 20000 GBP JPY") == "OK a send=10580 receive=20000 {rest}"
@@ -733,7 +741,8 @@ test "a payout is rounded down to its currency's step" {
 
 test "without the setting, every step is 1" {
   with_server(() => {
-    rest = quote_pounds_and_yen()
+    expires = quote_pounds_and_yen()
+    rest = "chain=GBP,USD,JPY expires={expires}\n"
     expect ask("SEND a 10000 GBP JPY") == "OK a send=10000 receive=18902 {rest}"
     expect ask("SEND a 10004 GBP JPY") == "OK a send=10004 receive=18908 {rest}"
     _ = publish("CHF JPY 170.00 170.10 0 0 0")
@@ -743,7 +752,8 @@ test "without the setting, every step is 1" {
 
 test "a hold and its receipt have the rounded payout" {
   with_server(flags: cash_steps, () => {
-    rest = quote_pounds_and_yen()
+    expires = quote_pounds_and_yen()
+    rest = "chain=GBP,USD,JPY expires={expires}\n"
     expect ask("HOLD a h1 SEND 10000 GBP JPY 0") == "OK a send=10000 receive=18900 {rest}"
     expect ask("ACCEPT c h1 10000 18902") == "ERR c wrong_amounts\n"
     expect ask("ACCEPT c h1 10000 18900")
@@ -758,7 +768,7 @@ test "the steps of the currencies that are sent or passed through don't count" {
   with_server(flags: cash_steps, () => {
     _ = publish("EUR CHF 0.9404 0.9410 0 0 0", lifetime: 60s)
     _ = publish("CHF JPY 170.00 170.10 0 0 0", lifetime: 60s)
-    expect ask("HOLD a h2 SEND 10000 EUR JPY 0").starts_with("OK a send=10000 receive=15980 ")
+    expect gives(ask("HOLD a h2 SEND 10000 EUR JPY 0"), 15_980)
     expect ask("ACCEPT c h2 10000 15980")
       == "OK c chain=EUR,CHF,JPY amounts=10000,9404,15980 fees=0,0\n"
     expect ask("DELIVER a 1000 CHF JPY").starts_with("OK a send=589 receive=1000 ")
@@ -771,7 +781,7 @@ test "the steps of the currencies that are sent or passed through don't count" {
 test "chains whose payouts round to the same amount are tied" {
   with_server(flags: cash_steps, () => {
     direct = publish("EUR CHF 0.9404 0.9410 0 0 0")
-    chained = publish("EUR USD 1.08 1.09 0 0 0", lifetime: 60s)
+    chained = publish(right_rate, lifetime: 60s)
     _ = publish("USD CHF 0.8705 0.8710 0 0 0", lifetime: 60s)
     expect ask("SEND a 10000 EUR CHF")
       == "OK a send=10000 receive=9400 chain=EUR,USD,CHF expires={chained}\n"
@@ -894,8 +904,7 @@ test "a public sender never gets more bytes than it sent, and a private one does
 
 test "a public sender can neither make a hold nor accept one" {
   while_serving(() => {
-    expect ask_from("8.8.4.4", quote_datagram("EUR USD 1.08 1.09 0 0 0", Clock.now()))
-      .starts_with("OK q ")
+    expect ask_from("8.8.4.4", quote_datagram(right_rate, Clock.now())).starts_with("OK q ")
     size = each(0, 200, 1200)
     hold = "HOLD a h1 SEND 10000 EUR USD 0".pad_end(size)
     accept = "ACCEPT a h1 10000 10800".pad_end(size)
@@ -937,7 +946,7 @@ test "the server carries on after a reply that can't be sent, or a passing error
 
 test "the feed is told when its quote expires, or why it wasn't taken" {
   with_server(() => {
-    wait(1s)
+    allow_backdating()
     now = Clock.now()
     terms = "EUR USD 1.08 1.10 0 0 0"
     expect ask(quote_datagram(terms, now, 1h)) == "OK q expires={(now + 60s).ms()}\n"
@@ -963,7 +972,7 @@ test "a quote needs the feed's signature" {
   with_server(() => {
     message = "QUOTE q EUR USD 1.08 1.10 0 0 0 {Clock.now().ms()} {(Clock.now() + 9s).ms()}"
     expect ask(message) == "ERR q bad_signature\n"
-    expect ask(signed(message, key: "a stranger's guess at the key")) == "ERR q bad_signature\n"
+    expect ask(signed(message, key: strangers_key)) == "ERR q bad_signature\n"
     expect ask(signed(message).replace("1.08", "1.09")) == "ERR q bad_signature\n"
     expect ask(signed(message)).starts_with("OK q ")
   })
@@ -1113,7 +1122,7 @@ test "the exit code is 0 after SIGINT" {
   with_server(() => {
     send_sigterm()  // This frees the port for a server that the test can signal.
     server = start_command("--listen 127.0.0.1:8090 --currencies currencies.json")
-    wait(3s)
+    wait(1s)  // It needs time to start.
     expect ask("CURRENCY a USD") == "OK a places=2\n"
     server.signal(:int)
     expect server.wait_for_exit(1s) == 0
