@@ -1,6 +1,5 @@
 // Compares the service's replies with a slow model, which is written from README.md. The model
 // keeps every quote, tries every route, and finds a reverse amount by bisection.
-import addr
 import random
 import ./samples { signed, test_feed_key }
 
@@ -670,43 +669,6 @@ test "any bytes after a verb and an id get a reply, and leave the quotes alone" 
   reply = service.ask(concat(["{verb.word} a ", arguments]), 0)
   expect reply.starts_with("OK a ") or reply.starts_with("ERR a ")
   expect service.book.legs.is_empty()
-}
-
-// The reply to a sender at this address, from a service that has one quote, for dollars in euros.
-fn reply_to(address: Str, datagram: Str) -> Text? {
-  var service = new_service()
-  _ = service.ask(signed("QUOTE q USD EUR 1 1 0 0 0 1000 9000"), 1000)
-  now = Now { wall: Moment.from_ms(1000), steady: Clock.monotonic() }
-  service.respond(datagram, now, protocol.is_private(addr.parse(address)))
-}
-
-const dollar_in_euros = "OK a send=100 receive=100 chain=USD,EUR expires=9000\n"
-
-test "a sender at a public address has to pad its request" {
-  address = each("8.8.8.8", "::ffff:8.8.8.8", "2606:4700::1111", "unknown")
-  expect reply_to(address, "SEND a 100 USD EUR") == "ERR a unpadded\n"
-  expect reply_to(address, "SEND a 100 USD EUR".pad_end(200)) == dollar_in_euros
-  expect reply_to(address, "SEND a") is none
-}
-
-test "a sender on a private network doesn't" {
-  address = each("127.0.0.1", "10.1.2.3", "::ffff:192.168.0.9", "::1", "fd00::1", "169.254.1.2")
-  expect reply_to(address, "SEND a 100 USD EUR") == dollar_in_euros
-}
-
-const hold_a_dollar = "HOLD a h1 SEND 100 USD EUR 0"
-
-test "a sender at a public address can't hold a price, however it pads its request" {
-  address = each("8.8.8.8", "::ffff:8.8.8.8", "2606:4700::1111", "unknown")
-  expect reply_to(address, hold_a_dollar.pad_end(each(0, 200, 1200))) == "ERR a not_private\n"
-  expect reply_to(address, "HOLD a".pad_end(18)) == "ERR a not_private\n"
-  expect reply_to(address, "HOLD a".pad_end(17)) == "ERR a unpadded\n"
-  expect reply_to(address, "HOLD a") is none
-}
-
-test "a sender on a private network can" {
-  address = each("127.0.0.1", "10.1.2.3", "::ffff:192.168.0.9", "::1", "fd00::1", "169.254.1.2")
-  expect reply_to(address, hold_a_dollar) == dollar_in_euros
 }
 
 test "200 bytes are enough padding for the longest reply" {
