@@ -18,12 +18,12 @@ table Money | code: Str | places: Int {
 // Each currency's step, in the table's order.
 type PayoutSteps = [currency.PayoutStep; 6]
 
-const no_steps: PayoutSteps = [1; 6]
+const steps_of_one: PayoutSteps = [1; 6]
 
 type Billionths = Int where 1 <= it <= 1_000_000_000_000_000_000
 type Fee = Int where 0 <= it <= 1_000_000_000_000_000_000
 
-data Terms {
+data QuoteTerms {
   base: Money,
   counter: Money,
   rates: (Billionths, Billionths),  // The lower one is the bid.
@@ -35,14 +35,14 @@ data Terms {
   lifetime_ms: u16,
 }
 
-fn Terms.bid(self) -> Int { min(@rates.0, @rates.1) }
+fn QuoteTerms.bid(self) -> Int { min(@rates.0, @rates.1) }
 
-fn Terms.ask(self) -> Int { max(@rates.0, @rates.1) }
+fn QuoteTerms.ask(self) -> Int { max(@rates.0, @rates.1) }
 
 type PauseMs = Int where 0 <= it <= 4_000
 type JumpMs = Int where -30_000 <= it <= 30_000
 
-type Name = Int where 0 <= it < 6
+type HoldName = Int where 0 <= it < 6
 
 data HoldTerms { is_send: Bool, amount: Amount, from: Money, to: Money, min_ms: u16 }
 
@@ -53,24 +53,24 @@ fn HoldTerms.verb(self) -> Str {
 // `resend` repeats an earlier quote, and `set_clock` moves the wall clock alone. `hold_again` and
 // `accept` use the terms and the amounts of the name's hold, if it has one. After `idle`, the holds
 // are all within seconds of being forgotten.
-type Step =
-  | publish(Terms)
+type Action =
+  | publish(QuoteTerms)
   | resend(u8)
   | wait(PauseMs)
   | set_clock(JumpMs)
-  | hold(Name, HoldTerms)
-  | hold_again(Name)
-  | accept(Name)
-  | accept_other_amounts(Name)
+  | hold(HoldName, HoldTerms)
+  | hold_again(HoldName)
+  | accept(HoldName)
+  | accept_other_amounts(HoldName)
   | idle
 
-data Published { terms: Terms, quoted_ms: Int }
+data SentQuote { terms: QuoteTerms, quoted_ms: Int }
 
 // By the feed's clock.
-fn Published.expires_ms(self) -> Int { @quoted_ms + min(Int(@terms.lifetime_ms), max_age_ms) }
+fn SentQuote.expires_ms(self) -> Int { @quoted_ms + min(Int(@terms.lifetime_ms), max_age_ms) }
 
 // Whether a quote for the same pair is taken to say the same, as NOTES.md describes.
-fn Published.repeats(self, other: Published) -> Bool {
+fn SentQuote.repeats(self, other: SentQuote) -> Bool {
   (a, b) = (@terms, other.terms)
   if (@quoted_ms, @expires_ms(), a.fee_bps) != (other.quoted_ms, other.expires_ms(), b.fee_bps) {
     return false
@@ -86,26 +86,26 @@ fn Published.repeats(self, other: Published) -> Bool {
 }
 
 // Whether the two have the same currencies, rates, fees and times, however they're written.
-fn Published.is_copy_of(self, other: Published) -> Bool {
+fn SentQuote.is_copy_of(self, other: SentQuote) -> Bool {
   (a, b) = (@terms, other.terms)
   (a.base, a.counter, a.bid(), a.ask()) == (b.base, b.counter, b.bid(), b.ask())
     and (a.fee_bps, a.base_fee, a.counter_fee) == (b.fee_bps, b.base_fee, b.counter_fee)
     and (@quoted_ms, a.lifetime_ms) == (other.quoted_ms, b.lifetime_ms)
 }
 
-fn Terms.is_reversible(self) -> Bool {
+fn QuoteTerms.is_reversible(self) -> Bool {
   @bid() == @ask() and @bid() == 10.pow(9 + @counter.places - @base.places)
 }
 
 // Where the server keeps a deadline, the model counts down the time that's left. It also adds up
 // how far the clock has been set back since each quote arrived.
-data Accepted { quote: Published, expires_ms: Int, left_ms: Int, behind_ms: Int = 0 }
+data TakenQuote { quote: SentQuote, expires_ms: Int, left_ms: Int, behind_ms: Int = 0 }
 
-// `quotes` are positions in the model's list. Where the server keeps a date for each pair, the
-// model marks a hold as the withdrawal arrives.
-data Held {
+// `quote_positions` are in the model's list of quotes. Where the server keeps a date for each pair,
+// the model marks a hold as the withdrawal arrives.
+data Hold {
   terms: HoldTerms,
-  quotes: List<Int>,
+  quote_positions: List<Int>,
   amounts: (Int, Int),
   answer: Text,
   receipt: Text,
@@ -114,9 +114,9 @@ data Held {
 }
 
 data Model {
-  accepted: List<Accepted> = [],
-  from_the_future: List<Published> = [],  // No run here has enough for one to be forgotten.
-  holds: Map<Int, Held> = Map(),
+  taken_quotes: List<TakenQuote> = [],
+  from_the_future: List<SentQuote> = [],  // No run here has enough for one to be forgotten.
+  holds: Map<Int, Hold> = Map(),
   wall_ms: Int = 1_800_000_000_000,
   elapsed_ms: Int,  // since the server started
   payout_steps: PayoutSteps,
@@ -125,52 +125,52 @@ data Model {
 fn Model.wait(edit self, ms: Int) {
   @wall_ms += ms
   @elapsed_ms += ms
-  for edit held in @accepted { held.left_ms -= ms }
-  @holds.retain((_, hold) => hold.quotes.all(at => @accepted[at].left_ms > -300_000))
+  for edit taken in @taken_quotes { taken.left_ms -= ms }
+  @holds.retain((_, hold) => hold.quote_positions.all(at => @taken_quotes[at].left_ms > -300_000))
 }
 
 fn Model.set_clock(edit self, ms: Int) {
   @wall_ms += ms
-  for edit held in @accepted { held.behind_ms -= ms }
+  for edit taken in @taken_quotes { taken.behind_ms -= ms }
 }
 
-fn Accepted.joins(self, a: Money, b: Money) -> Bool {
+fn TakenQuote.joins(self, a: Money, b: Money) -> Bool {
   [(a, b), (b, a)].has((@quote.terms.base, @quote.terms.counter))
 }
 
-fn Accepted.is_usable(self, wall_ms: Int) -> Bool {
+fn TakenQuote.is_usable(self, wall_ms: Int) -> Bool {
   @left_ms > 0 and @expires_ms > wall_ms and @behind_ms <= 2_000
 }
 
-fn Model.latest(self, a: Money, b: Money) -> Accepted? {
-  @accepted.last_where(held => held.joins(a, b))
+fn Model.latest(self, a: Money, b: Money) -> TakenQuote? {
+  @taken_quotes.last_where(taken => taken.joins(a, b))
 }
 
 // Returns the reply to the feed.
-fn Model.publish(edit self, quote: Published) -> Text {
+fn Model.publish(edit self, quote: SentQuote) -> Text {
   if quote.terms.base == quote.terms.counter { return "ERR q same_currency\n" }
   if quote.quoted_ms < @wall_ms - @elapsed_ms { return "ERR q before_start\n" }
   if @from_the_future.any(refused => quote.is_copy_of(refused)) { return "ERR q dated_in_future\n" }
   if quote.quoted_ms <= @wall_ms + 2_000 { return @take_quote(quote) }
   @from_the_future.push(quote)
   if quote.terms.lifetime_ms == 0 {
-    _ = @take_quote(Published { ..quote, quoted_ms: @wall_ms + 2_000 })
+    _ = @take_quote(SentQuote { ..quote, quoted_ms: @wall_ms + 2_000 })
   }
 
   "ERR q dated_in_future\n"
 }
 
-fn Model.end_holds(edit self, withdrawal: Published) {
+fn Model.end_holds(edit self, withdrawal: SentQuote) {
   for _, edit hold in @holds {
-    for at in hold.quotes {
-      used = @accepted[at]
+    for at in hold.quote_positions {
+      used = @taken_quotes[at]
       is_for_pair = used.joins(withdrawal.terms.base, withdrawal.terms.counter)
       if is_for_pair and used.quote.quoted_ms <= withdrawal.quoted_ms { hold.is_withdrawn = true }
     }
   }
 }
 
-fn Model.take_quote(edit self, quote: Published) -> Text {
+fn Model.take_quote(edit self, quote: SentQuote) -> Text {
   is_withdrawal = quote.terms.lifetime_ms == 0
   if is_withdrawal { @end_holds(quote) }
   if @latest(quote.terms.base, quote.terms.counter) is some(rival) {
@@ -182,7 +182,7 @@ fn Model.take_quote(edit self, quote: Published) -> Text {
   }
 
   expires_ms = quote.expires_ms() - max(quote.quoted_ms - @wall_ms, 0)
-  @accepted.push(Accepted { quote, expires_ms, left_ms: expires_ms - @wall_ms })
+  @taken_quotes.push(TakenQuote { quote, expires_ms, left_ms: expires_ms - @wall_ms })
   "OK q expires={expires_ms}\n"
 }
 
@@ -190,9 +190,9 @@ fn Model.take_quote(edit self, quote: Published) -> Text {
 fn Model.expiry(self, route: [Money]) -> Int? {
   var earliest = Int.max_value()
   for i in 1..route.size {
-    held = try @latest(route[i - 1], route[i])
-    if not held.is_usable(@wall_ms) { return none }
-    earliest = min(earliest, held.expires_ms)
+    taken = try @latest(route[i - 1], route[i])
+    if not taken.is_usable(@wall_ms) { return none }
+    earliest = min(earliest, taken.expires_ms)
   }
 
   earliest
@@ -274,53 +274,55 @@ fn Model.reply(self, verb: Str, amount: Int, from: Money, to: Money) -> Text {
 
 // The same market, but with only the quotes that have this long left on both clocks.
 fn Model.lasting(self, min_ms: Int) -> Model {
-  accepted = @accepted.filter(held => {
-    @latest(held.quote.terms.base, held.quote.terms.counter) == held
-      and held.left_ms >= min_ms
-      and held.expires_ms - @wall_ms >= min_ms
+  taken_quotes = @taken_quotes.filter(taken => {
+    @latest(taken.quote.terms.base, taken.quote.terms.counter) == taken
+      and taken.left_ms >= min_ms
+      and taken.expires_ms - @wall_ms >= min_ms
   })
 
-  Model { ..self, accepted }
+  Model { ..self, taken_quotes }
 }
 
 fn field(reply: Str, name: Str) -> Str {
   reply.words().filter_map(word => word.strip_prefix("{name}="))[0]
 }
 
-fn Model.new_hold(self, terms: HoldTerms, answer: Str) -> Held {
+fn Model.new_hold(self, terms: HoldTerms, answer: Str) -> Hold {
   chain = field(answer, "chain")
   route = chain.split(',').filter_map(code => Money.from_name(code.lower_ascii()))
   sent = field(answer, "send").to_int() else panic("it's a number")
   amounts = List.filled_by(route.size - 1, i => Int(@convert(route[..i + 1], sent)))
     + [Int(@pay_out(route, sent))]
-  var quotes = List<Int>(), fees = List<Text>()
+  var quote_positions = List<Int>(), fees = List<Text>()
   for i in 0..route.size - 1 {
-    at = @accepted.find_last_where(held => held.joins(route[i], route[i + 1]))
+    at = @taken_quotes.find_last_where(taken => taken.joins(route[i], route[i + 1]))
       else panic("the route is fresh")
-    quoted = @accepted[at].quote.terms
+    quoted = @taken_quotes[at].quote.terms
     percentage = amounts[i] - i128(amounts[i]) * (10_000 - quoted.fee_bps) / 10_000
     fixed_fee = if route[i] == quoted.base { quoted.base_fee } else { quoted.counter_fee }
-    quotes.push(at)
+    quote_positions.push(at)
     fees.push("{percentage + fixed_fee}")
   }
 
   listed = amounts.map(amount => "{amount}").join(",")
   receipt = "OK a chain={chain} amounts={listed} fees={fees.join(",")}\n"
-  Held { terms, quotes, amounts: (sent, amounts[route.size - 1]), answer, receipt }
+  Hold { terms, quote_positions, amounts: (sent, amounts[route.size - 1]), answer, receipt }
 }
 
 // Returns how the hold ended, if it has, which is then final.
-fn Model.tell_ending(edit self, name: Name) -> Text? {
+fn Model.tell_ending(edit self, name: HoldName) -> Text? {
   edit hold = @holds[name]
   if hold.told is none {
     if hold.is_withdrawn { hold.told = "withdrawn" }
-    if hold.quotes.any(at => not @accepted[at].is_usable(@wall_ms)) { hold.told = "expired" }
+    if hold.quote_positions.any(at => not @taken_quotes[at].is_usable(@wall_ms)) {
+      hold.told = "expired"
+    }
   }
 
   hold.told
 }
 
-fn Model.hold(edit self, name: Name, terms: HoldTerms) -> Text {
+fn Model.hold(edit self, name: HoldName, terms: HoldTerms) -> Text {
   if terms.from == terms.to { return "ERR a same_currency\n" }
   if @holds.has(name) {
     if @holds[name].terms != terms { return "ERR a name_taken\n" }
@@ -335,7 +337,7 @@ fn Model.hold(edit self, name: Name, terms: HoldTerms) -> Text {
   answer
 }
 
-fn Model.accept(edit self, name: Name, amounts: (Int, Int)) -> Text {
+fn Model.accept(edit self, name: HoldName, amounts: (Int, Int)) -> Text {
   if not @holds.has(name) { return "ERR a unknown_hold\n" }
   if @holds[name].amounts != amounts { return "ERR a wrong_amounts\n" }
   if @tell_ending(name) is some(ending) and ending != "accepted" { return "ERR a {ending}\n" }
@@ -343,7 +345,7 @@ fn Model.accept(edit self, name: Name, amounts: (Int, Int)) -> Text {
   @holds[name].receipt
 }
 
-fn new_service(payout_steps: PayoutSteps = no_steps) -> Service {
+fn new_service(payout_steps: PayoutSteps = steps_of_one) -> Service {
   var currencies =
     Currencies(Map.of(Money.all, money => (Text(money.code), currency.Places(money.places))))
   entries = Money.all.map(money => "{money.code}={payout_steps[Int(money)]}")
@@ -356,12 +358,12 @@ fn Service.ask(edit self, datagram: [u8], wall_ms: Int, elapsed_ms: Int = 0) -> 
   @respond(datagram, now, is_private: true) else panic("a request gets a reply")
 }
 
-fn Terms.rate_text(self, billionths: Int) -> Text {
+fn QuoteTerms.rate_text(self, billionths: Int) -> Text {
   if @has_exponents { return "{billionths}e-9" }
   "{billionths / 10.pow(9)}.{(billionths % 10.pow(9)).zero_pad(9)}"
 }
 
-fn Published.datagram(self) -> Text {
+fn SentQuote.datagram(self) -> Text {
   terms = @terms
   rates = "{terms.rate_text(terms.bid())} {terms.rate_text(terms.ask())}"
   fees = "{terms.fee_bps} {terms.base_fee} {terms.counter_fee}"
@@ -370,7 +372,12 @@ fn Published.datagram(self) -> Text {
 }
 
 // Gives both the same `HOLD`, and returns the reply that they agree on.
-fn compare_hold(edit service: Service, edit model: Model, name: Name, terms: HoldTerms) -> Text {
+fn compare_hold(
+  edit service: Service,
+  edit model: Model,
+  name: HoldName,
+  terms: HoldTerms,
+) -> Text {
   order = "{terms.verb()} {terms.amount} {terms.from.code} {terms.to.code}"
   reply = service.ask("HOLD a h{name} {order} {terms.min_ms}", model.wall_ms, model.elapsed_ms)
   expect reply == model.hold(name, terms)
@@ -380,7 +387,7 @@ fn compare_hold(edit service: Service, edit model: Model, name: Name, terms: Hol
 fn compare_accept(
   edit service: Service,
   edit model: Model,
-  name: Name,
+  name: HoldName,
   amounts: (Int, Int),
 ) -> Text {
   reply = service.ask("ACCEPT a h{name} {amounts.0} {amounts.1}", model.wall_ms, model.elapsed_ms)
@@ -388,19 +395,19 @@ fn compare_accept(
   reply
 }
 
-// Takes the steps, asks for a price between every two currencies, and returns all the replies.
-// The server has been running for `elapsed_ms` before the first step.
+// Takes the actions, asks for a price between every two currencies, and returns all the replies.
+// The server has been running for `elapsed_ms` before the first action.
 fn compare_with_model(
-  steps: [Step],
+  actions: [Action],
   amount: Amount,
   elapsed_ms: Int = 60_000,
-  payout_steps: PayoutSteps = no_steps,
+  payout_steps: PayoutSteps = steps_of_one,
 ) -> List<Text> {
   var service = new_service(payout_steps), model = Model { elapsed_ms, payout_steps }
-  var sent = List<Published>(), replies = List<Text>()
-  for step in steps {
-    quote = match step {
-      :publish(terms) => Published { terms, quoted_ms: model.wall_ms - terms.age_ms }
+  var sent = List<SentQuote>(), replies = List<Text>()
+  for action in actions {
+    quote = match action {
+      :publish(terms) => SentQuote { terms, quoted_ms: model.wall_ms - terms.age_ms }
       :resend(_) if sent.is_empty() => continue
       :resend(index) => sent[index % sent.size]
       :wait(ms) => {
@@ -455,22 +462,22 @@ fn compare_with_model(
   replies
 }
 
-test "every reply agrees with the model" (steps: List<Step>, amount: Amount, elapsed_ms: u16) {
-  _ = compare_with_model(steps, amount, elapsed_ms)
+test "every reply agrees with the model" (actions: List<Action>, amount: Amount, elapsed_ms: u16) {
+  _ = compare_with_model(actions, amount, elapsed_ms)
 }
 
 test "every reply agrees with the model, whatever the payout steps are" (
-  steps: List<Step>,
+  actions: List<Action>,
   amount: Amount,
   payout_steps: PayoutSteps,
 ) {
-  _ = compare_with_model(steps, amount, payout_steps: payout_steps)
+  _ = compare_with_model(actions, amount, payout_steps: payout_steps)
 }
 
 // Rates near 1, and small fees.
-fn ordinary_terms(edit rng: random.Rng) -> Terms {
+fn ordinary_terms(edit rng: random.Rng) -> QuoteTerms {
   bid = 900_000_000 + rng.below(200_000_000)
-  Terms {
+  QuoteTerms {
     base: Money.all[rng.below(Money.all.size)],
     counter: Money.all[rng.below(Money.all.size)],
     rates: (bid, bid + rng.below(20_000_000)),
@@ -486,12 +493,12 @@ fn ordinary_terms(edit rng: random.Rng) -> Terms {
 // From 1 to 10^18, and as likely to have few digits as many.
 fn any_magnitude(edit rng: random.Rng) -> Int { 1 + rng.below(10.pow(1 + rng.below(18))) }
 
-// Generated steps seldom leave many quotes fresh at once, so this makes long chains compete.
+// Generated actions seldom leave many quotes fresh at once, so this makes long chains compete.
 test "prices in a busy market agree with the model" {
   var rng = random.new(1), replies = List<Text>()
   for _ in 0..100 {
-    steps = List.filled_by(20, _ => Step.publish(ordinary_terms(edit rng)))
-    replies.append(compare_with_model(steps, any_magnitude(edit rng)))
+    actions = List.filled_by(20, _ => Action.publish(ordinary_terms(edit rng)))
+    replies.append(compare_with_model(actions, any_magnitude(edit rng)))
   }
 
   for legs in 1..=3 {
@@ -502,7 +509,7 @@ test "prices in a busy market agree with the model" {
 test "prices agree with the model for rates and fees of every size" {
   var rng = random.new(2), replies = List<Text>()
   for _ in 0..100 {
-    steps = List.filled_by(20, _ => Step.publish(Terms {
+    actions = List.filled_by(20, _ => Action.publish(QuoteTerms {
       ..ordinary_terms(edit rng),
       rates: (any_magnitude(edit rng), any_magnitude(edit rng)),
       fee_bps: rng.below(10_000),
@@ -510,7 +517,7 @@ test "prices agree with the model for rates and fees of every size" {
       counter_fee: any_magnitude(edit rng) - 1,
     }))
 
-    replies.append(compare_with_model(steps, any_magnitude(edit rng)))
+    replies.append(compare_with_model(actions, any_magnitude(edit rng)))
   }
 
   expect replies.count(reply => reply == "ERR a unconvertible_amount\n") > 100
@@ -521,7 +528,7 @@ test "prices agree with the model for rates and fees of every size" {
 
 // With so few rates and times, chains tie, quotes clash, and requests fall on the instant of
 // expiry.
-fn coarse_step(edit rng: random.Rng) -> Step {
+fn coarse_action(edit rng: random.Rng) -> Action {
   match rng.below(10) {
     0 => :wait(1_000 * rng.below(5))
     1 => :set_clock(1_000 * (rng.below(13) - 8))
@@ -529,7 +536,7 @@ fn coarse_step(edit rng: random.Rng) -> Step {
     else => {
       (base, counter) = (Money.all[rng.below(4)], Money.all[rng.below(4)])
       one_for_one = 10.pow(9 + base.places - counter.places)
-      :publish(Terms {
+      :publish(QuoteTerms {
         base,
         counter,
         rates: (one_for_one, one_for_one * (1 + rng.below(5) / 4)),
@@ -547,9 +554,9 @@ fn coarse_step(edit rng: random.Rng) -> Step {
 test "replies agree with the model when quotes clash, chains tie and the clock is set" {
   var rng = random.new(3), replies = List<Text>()
   for _ in 0..300 {
-    steps = List.filled_by(40, _ => coarse_step(edit rng))
-    replies.append(compare_with_model(steps, 100))
-    replies.append(compare_with_model(steps, 100, elapsed_ms: 0))
+    actions = List.filled_by(40, _ => coarse_action(edit rng))
+    replies.append(compare_with_model(actions, 100))
+    replies.append(compare_with_model(actions, 100, elapsed_ms: 0))
   }
 
   expect replies.count(reply => reply == "ERR q before_start\n") > 500
@@ -568,23 +575,23 @@ fn hold_terms(edit rng: random.Rng, amount: Amount, currency_count: Int) -> Hold
   }
 }
 
-fn step_with_holds(edit rng: random.Rng) -> Step {
-  name = Name(rng.below(6))
+fn action_with_holds(edit rng: random.Rng) -> Action {
+  name = HoldName(rng.below(6))
   match rng.below(100) {
     0..=19 => :hold(name, hold_terms(edit rng, if rng.below(8) == 0 { 1 } else { 100 }, 4))
     20..=31 => :hold_again(name)
     32..=37 => :accept(name)
     38..=39 => :accept_other_amounts(name)
     40 => :idle
-    else => coarse_step(edit rng)
+    else => coarse_action(edit rng)
   }
 }
 
 test "holds agree with the model as quotes are replaced or withdrawn, and the clock is set" {
   var rng = random.new(4), replies = List<Text>()
   for _ in 0..200 {
-    steps = List.filled_by(300, _ => step_with_holds(edit rng))
-    replies.append(compare_with_model(steps, 100))
+    actions = List.filled_by(300, _ => action_with_holds(edit rng))
+    replies.append(compare_with_model(actions, 100))
   }
 
   expect replies.count(reply => reply.starts_with("OK a chain=")) > 100
@@ -599,18 +606,18 @@ test "holds agree with the model as quotes are replaced or withdrawn, and the cl
 test "receipts agree with the model for amounts of every size, after the market has moved" {
   var rng = random.new(5), receipts = List<Text>()
   for _ in 0..100 {
-    var steps = List.filled_by(20, _ => Step.publish(ordinary_terms(edit rng)))
+    var actions = List.filled_by(20, _ => Action.publish(ordinary_terms(edit rng)))
     for name in 0..max_holds {
-      steps.push(:hold(name, hold_terms(edit rng, any_magnitude(edit rng), Money.all.size)))
+      actions.push(:hold(name, hold_terms(edit rng, any_magnitude(edit rng), Money.all.size)))
     }
 
-    steps.append(List.filled_by(20, _ => Step.publish(Terms {
+    actions.append(List.filled_by(20, _ => Action.publish(QuoteTerms {
       ..ordinary_terms(edit rng),
       age_ms: 0,
     })))
 
-    for name in 0..max_holds { steps.push(:accept(name)) }
-    receipts.append(compare_with_model(steps, 100).filter(reply => reply.contains("fees=")))
+    for name in 0..max_holds { actions.push(:accept(name)) }
+    receipts.append(compare_with_model(actions, 100).filter(reply => reply.contains("fees=")))
   }
 
   for legs in 1..=3 {
@@ -620,7 +627,7 @@ test "receipts agree with the model for amounts of every size, after the market 
 
 // About a third are 1, and the rest are as likely to have few digits as many.
 fn any_payout_steps(edit rng: random.Rng) -> PayoutSteps {
-  var steps = no_steps
+  var steps = steps_of_one
   for edit step in steps {
     if rng.below(3) > 0 { step = 1 + rng.below(10.pow(1 + rng.below(9))) }
   }
@@ -633,14 +640,14 @@ test "prices and receipts agree with the model for payout steps of every size" {
   for round in 0..150 {
     // Some amounts are within a step of the largest.
     amount = if round % 5 == 0 { 10.pow(18) - rng.below(1_000) } else { any_magnitude(edit rng) }
-    var steps = List.filled_by(20, _ => Step.publish(ordinary_terms(edit rng)))
+    var actions = List.filled_by(20, _ => Action.publish(ordinary_terms(edit rng)))
     for name in 0..max_holds {
-      steps.push(:hold(name, hold_terms(edit rng, amount, Money.all.size)))
-      steps.push(:hold_again(name))
-      steps.push(:accept(name))
+      actions.push(:hold(name, hold_terms(edit rng, amount, Money.all.size)))
+      actions.push(:hold_again(name))
+      actions.push(:accept(name))
     }
 
-    replies.append(compare_with_model(steps, amount, payout_steps: any_payout_steps(edit rng)))
+    replies.append(compare_with_model(actions, amount, payout_steps: any_payout_steps(edit rng)))
   }
 
   expect replies.count(reply => reply == "ERR a unconvertible_amount\n") > 100
