@@ -32,8 +32,6 @@ None.
 
 ## Other rules
 **Prices**
-- An answer to `SEND` or `DELIVER` is a price to show, and reserves nothing. A newer quote can change
-  the price before the answer expires.
 - For `DELIVER`, if several chains cost the same, the one that delivers most wins. After price, a
   tie goes to the chain that expires latest, then to the one with fewest exchanges, and then to the
   one whose currencies come first in the alphabet.
@@ -49,15 +47,14 @@ None.
   counts as the same if both quotes' rates are 10^(counter's places − base's places), such as 1 for
   EUR/USD.
 - A newer quote replaces an older one even if it has expired by the time it arrives. It gets `OK`,
-  with an `expires` that has passed. It ends no holds, since only equal times make a withdrawal.
+  with an `expires` that has passed.
 - A quote's expiry is rounded down to a whole millisecond.
 - A quote expires when either the wall clock or the time elapsed since it arrived says so. If the wall
   clock jumps ahead and then comes back, the quote is used again for whatever is left of its time.
 - `before_start` comes after the refusals for a bad signature or a malformed quote, and before
   `dated_in_future` and `superseded`. Setting the clock ahead moves the start too, so even a repeat of
   the pair's current quote can get it.
-- A copy of a quote that got `dated_in_future` gets that again, in place of `superseded` or `OK`. That
-  holds even for the pair's current quote, if a repeat was refused while the clock was set back.
+- A copy of a quote that got `dated_in_future` gets that again, in place of `superseded` or `OK`.
 - Refused quotes are compared by value, with the currencies in the same order and with `EXPIRES_AT` as
   it was sent. They're forgotten in the order of their first refusals, so a copy doesn't renew one.
 
